@@ -1,0 +1,49 @@
+// A binding says what a press does.
+import ./options { Mistake, Options, mistake }
+import ./presses { Press }
+
+pub data Place { file: Text, line: Int }
+
+pub fn Place.describe(self) -> Text { "{@file}:{@line}" }
+
+pub data Binding {
+  press: Press,
+  modes: List<Text>? = none,  // Where it applies. None means every mode.
+  action: Text? = none,
+  to: Text? = none,  // The mode that it switches to.
+  is_reserved: Bool = false,
+  place: Place,
+}
+
+pub fn Binding.applies_in(self, mode: Text) -> Bool {
+  if @modes is some(modes) { modes.has(mode) } else { true }
+}
+
+pub fn Binding.describe(self) -> Text { "{@press.describe()} ({@place.describe()})" }
+
+// Reads a line that has "tap" or "hold".
+pub fn Binding.parse(options: Options, place: Place) -> Binding {
+  if options.has(:tap) {
+    options.allow_only(:tap, [:in_modes, :action, :to, :reserved])
+  } else {
+    options.allow_only(:hold, [:ms, :in_modes, :action, :to, :reserved])
+  }
+
+  if not options.has(:action) and not options.has(:to) {
+    fail Mistake { message: `a binding needs "do", "to" or both` }
+  }
+
+  // Otherwise a game could get around it by switching to another mode.
+  if options.has(:reserved) and options.has(:in_modes) {
+    fail mistake(:in_modes, `doesn't go with "reserved", which covers every mode`)
+  }
+
+  Binding {
+    press: Press.parse(options),
+    modes: if options.has(:in_modes) { options.names(:in_modes) } else { none },
+    action: if options.has(:action) { options.name(:action) } else { none },
+    to: if options.has(:to) { options.name(:to) } else { none },
+    is_reserved: options.has(:reserved),
+    place,
+  }
+}

@@ -1,0 +1,48 @@
+// What a player does with the buttons.
+import ./options { Options, mistake, quoted }
+
+pub type Milliseconds = Int where it >= 1
+pub type Gesture = tap | hold(Milliseconds)
+
+// The buttons go down together, so their order means nothing.
+pub data Press { buttons: List<Text>, gesture: Gesture = :tap }
+
+const default_hold_ms = 500
+
+// Whether making this press also makes `other`: it has all of the other's buttons, and either both
+// are taps, or both are holds and this one lasts at least as long.
+pub fn Press.includes(self, other: Press) -> Bool {
+  is_long_enough = match other.gesture {
+    :tap => @gesture is :tap
+    :hold(needed) => @gesture is :hold(held) and held >= needed
+  }
+
+  is_long_enough and other.buttons.all(button => @buttons.has(button))
+}
+
+pub proof fn includes_itself(press: Press) { claim press.includes(press) }
+
+pub proof fn includes_is_transitive(large: Press, middle: Press, small: Press) {
+  claim if large.includes(middle) and middle.includes(small) { large.includes(small) }
+}
+
+pub fn Press.describe(self) -> Text {
+  buttons = @buttons.join("+")
+  match @gesture {
+    :tap => "tap {buttons}"
+    :hold(ms) => "hold {buttons} {ms}ms"
+  }
+}
+
+// Reads the press of a line that has "tap" or "hold".
+pub fn Press.parse(options: Options) -> Press {
+  if options.has(:tap) { return Press { buttons: options.names(:tap) } }
+  Press { buttons: options.names(:hold), gesture: :hold(hold_time(options)) }
+}
+
+fn hold_time(options: Options) -> Milliseconds {
+  if not options.has(:ms) { return default_hold_ms }
+  digits = options.value(:ms)
+  if digits.parse_digits(10) is some(number) and Milliseconds.of(number) is some(ms) { return ms }
+  fail mistake(:ms, "needs a whole number from 1 to {Int.max_value()}, but has {quoted(digits)}")
+}

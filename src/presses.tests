@@ -1,4 +1,4 @@
-fn press(line: Str) -> Press { Press.parse(Options.parse(line)) }
+import ./samples { press }
 
 test "a combination includes its parts, in any order" {
   expect press("tap=a+b").includes(press(each("tap=a", "tap=b", "tap=b+a")))

@@ -1,0 +1,137 @@
+// Reads the two kinds of file: a device's models and defaults, and a game's profile.
+import ./bindings { Binding, Place }
+import ./options { Keyword, Mistake, Options, mistake }
+import ./presses { Press }
+
+pub data Model { name: Text, buttons: List<Text> }
+
+pub fn Model.can_make(self, press: Press) -> Bool {
+  press.buttons.all(button => @buttons.has(button))
+}
+
+pub data Device {
+  models: List<Model>,
+  modes: List<Text>,
+  start: Text,
+  menu: Text,  // The mode that is the system menu.
+  bindings: List<Binding>,
+}
+
+pub data Game {
+  modes: List<Text> = [],  // Those that it adds to the device's.
+  start: Text? = none,
+  bindings: List<Binding> = [],
+}
+
+// Each message begins with the place that it's about.
+pub data Invalid { messages: List<Text> }
+
+pub fn Device.parse(file: Str, text: Str) -> Device {
+  var draft = Draft { is_device: true }
+  draft.read(file, text)
+
+  if draft.models.is_empty() { fail Invalid { messages: ["{file}: no model is declared"] } }
+  start = draft.start else fail Invalid { messages: ["{file}: no mode is marked \"start\""] }
+  menu = draft.menu else fail Invalid { messages: ["{file}: no mode is marked \"menu\""] }
+  Device { models: draft.models, modes: draft.modes.keys(), start, menu, bindings: draft.bindings }
+}
+
+pub fn Game.parse(file: Str, text: Str, device: Device) -> Game {
+  var draft = Draft { is_device: false, models: device.models, device_modes: Set.of(device.modes) }
+  draft.read(file, text)
+
+  modes = draft.modes.difference(draft.device_modes).keys()
+  Game { modes, start: draft.start, bindings: draft.bindings }
+}
+
+// What has been read of a file so far.
+type Draft {
+  is_device: Bool,
+  device_modes: Set<Text> = Set(),  // Those that a game inherits.
+  models: List<Model> = [],
+  modes: Set<Text> = Set(),
+  start: Text? = none,
+  menu: Text? = none,
+  bindings: List<Binding> = [],
+}
+
+const device_only: List<Keyword> = [:model, :menu, :reserved]
+
+fn Draft.read(edit self, file: Str, text: Str) {
+  var messages = List<Text>()
+  for index, whole_line in text.trim_prefix("\u{feff}").lines() {
+    line = whole_line.cut('#').0.trim()
+    if line.is_empty() { continue }
+    place = Place { file, line: index + 1 }
+    @add(Options.parse(line), place) catch e { messages.push("{place.describe()}: {e.message}") }
+  }
+
+  // Names are checked last, since they may be declared further down. After a bad line they aren't
+  // checked at all, since that line may be the declaration.
+  if messages.is_empty() {
+    messages = @bindings.flat_map(binding => @unknown_names(binding))
+  }
+
+  if not messages.is_empty() { fail Invalid { messages } }
+}
+
+fn Draft.add(edit self, options: Options, place: Place) {
+  for key in device_only {
+    if options.has(key) and not @is_device { fail mistake(key, "belongs in the device's file") }
+  }
+
+  if options.has(:tap) or options.has(:hold) {
+    @bindings.push(Binding.parse(options, place))
+  } else if options.has(:mode) {
+    @add_mode(options)
+  } else if options.has(:model) {
+    @add_model(options)
+  } else {
+    fail Mistake { message: `a line needs "tap", "hold", "mode" or "model"` }
+  }
+}
+
+fn Draft.add_model(edit self, options: Options) {
+  options.allow_only(:model, [:buttons])
+  name = options.name(:model)
+  if @models.any(model => model.name == name) {
+    fail Mistake { message: "model {name} is already declared" }
+  }
+
+  @models.push(Model { name, buttons: options.names(:buttons) })
+}
+
+fn Draft.add_mode(edit self, options: Options) {
+  options.allow_only(:mode, [:start, :menu])
+  name = options.name(:mode)
+
+  // A game names one of the device's modes again only to start there.
+  if not @modes.add(name) or (@device_modes.has(name) and not options.has(:start)) {
+    fail Mistake { message: "mode {name} is already declared" }
+  }
+
+  if options.has(:start) { mark(edit @start, :start, name) }
+  if options.has(:menu) { mark(edit @menu, :menu, name) }
+}
+
+fn mark(edit marked: Text?, flag: Keyword, mode: Str) {
+  if marked is some(earlier) { fail mistake(flag, "is already on mode {earlier}") }
+  marked = mode
+}
+
+fn Draft.unknown_names(self, binding: Binding) -> List<Text> {
+  var messages = List<Text>()
+  for button in binding.press.buttons {
+    if @models.any(model => model.buttons.has(button)) { continue }
+    messages.push("{binding.place.describe()}: no model has the button {button}")
+  }
+
+  var modes = copy binding.modes else []
+  if binding.to is some(target) { modes.push_unique(target) }
+  for mode in modes {
+    if @modes.has(mode) or @device_modes.has(mode) { continue }
+    messages.push("{binding.place.describe()}: mode {mode} isn't declared")
+  }
+
+  messages
+}

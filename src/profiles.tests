@@ -1,0 +1,73 @@
+import ./samples { device, device_text, game, press }
+
+fn game_errors(lines: [Text]) -> List<Text> {
+  _ = game(lines) catch e { return e.messages }
+  []
+}
+
+fn device_errors(text: Str) -> List<Text> {
+  _ = Device.parse("device", text) catch e { return e.messages }
+  []
+}
+
+test "a device has models, modes and defaults" {
+  sample = device()
+  expect sample.modes == ["play", "system"] and sample.start == "play" and sample.menu == "system"
+  expect sample.bindings.map(binding => binding.place.line) == [5, 6, 7]
+  expect sample.models.map(model => model.can_make(press("tap=a+paddle"))) == [false, true]
+}
+
+test "a game adds modes, which it may use before it declares them" {
+  sample = game(["tap=a,to=car", "mode=car,start"])
+  expect sample.modes == ["car"] and sample.start == "car" and sample.bindings.size == 1
+  expect game(["mode=system,start"]) == Game { start: "system" }
+}
+
+test "comments, blank lines, CR LF and a byte-order mark are skipped" {
+  sample = game(["\u{feff}# Racing\r", "\r", "  tap=a,do=jump  # high\r"])
+  expect sample.bindings.map(binding => binding.describe()) == ["tap a (game:3)"]
+}
+
+test "every bad line is reported" {
+  expect game_errors(["mode=car,turbo", "tap=a,to=car", "tap=,do=jump", "do=jump"]) == [
+    `game:1: unknown key "turbo"`,
+    `game:3: "tap" needs a value`,
+    `game:4: a line needs "tap", "hold", "mode" or "model"`,
+  ]
+}
+
+test "buttons and modes have to be declared" {
+  expect game_errors(["in=car,tap=z,to=boat"]) == [
+    "game:1: no model has the button z",
+    "game:1: mode car isn't declared",
+    "game:1: mode boat isn't declared",
+  ]
+}
+
+test "a game can't invent buttons, move the menu or reserve a combination" {
+  expect game_errors(["model=x,buttons=z", "mode=car,menu", "tap=a,do=x,reserved", "mode=system"])
+    == [
+      `game:1: "model" belongs in the device's file`,
+      `game:2: "menu" belongs in the device's file`,
+      `game:3: "reserved" belongs in the device's file`,
+      "game:4: mode system is already declared",
+    ]
+}
+
+test "a device needs a model, a start and a menu" {
+  expect device_errors("") == ["device: no model is declared"]
+  flag = each("start", "menu")
+  expect device_errors(device_text.replace(",{flag}", ""))
+    == ["device: no mode is marked \"{flag}\""]
+}
+
+test "nothing is declared twice" {
+  (line, message) = each(
+    ("model=pro,buttons=a", "model pro is already declared"),
+    ("mode=play", "mode play is already declared"),
+    ("mode=car,start", `"start" is already on mode play`),
+    ("mode=car,menu", `"menu" is already on mode system`),
+  )
+
+  expect device_errors("{device_text}\n{line}") == ["device:8: {message}"]
+}

@@ -13,7 +13,7 @@ pub data Binding {
   to: Text? = none,  // The mode that it switches to.
   is_reserved: Bool = false,
   place: Place,
-}
+} where not is_reserved or modes is none
 
 pub fn Binding.applies_in(self, mode: Text) -> Bool {
   if @modes is some(modes) { modes.has(mode) } else { true }

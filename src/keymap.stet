@@ -1,0 +1,81 @@
+// A game's profile laid over the device's defaults. This module defines what a press does.
+import ./bindings { Binding }
+import ./presses { Press }
+import ./profiles { Device, Game }
+
+// From the top down.
+pub type Layer = reserved | game_mode | game_everywhere | device_mode | device_everywhere
+
+pub data Entry { layer: Layer, binding: Binding }
+
+pub data Keymap {
+  modes: List<Text>,
+  start: Text,
+  menu: Text,
+  entries: List<Entry>,  // By layer, and then by line.
+}
+
+pub fn Keymap.new(device: Device, game: Game) -> Keymap {
+  claim result.menu == device.menu and result.start == (game.start else device.start)
+  spec reserved = reserved_bindings(device)
+  claim result.entries.size >= reserved.size
+  claim every at, binding in reserved { result.entries[at].binding == binding }
+
+  Keymap {
+    modes: device.modes + game.modes,
+    start: game.start else device.start,
+    menu: device.menu,
+    entries: reserved_layer(device) + ordinary_layers(device, game),
+  }
+}
+
+spec fn reserved_bindings(device: Device) -> [Binding] {
+  device.bindings.filter(binding => binding.is_reserved)
+}
+
+fn reserved_layer(device: Device) -> List<Entry> {
+  as_layer(:reserved, device.bindings.filter(binding => binding.is_reserved))
+}
+
+fn ordinary_layers(device: Device, game: Game) -> List<Entry> {
+  defaults = device.bindings.filter(binding => not binding.is_reserved)
+  as_layer(:game_mode, game.bindings.filter(binding => binding.modes is not none))
+    + as_layer(:game_everywhere, game.bindings.filter(binding => binding.modes is none))
+    + as_layer(:device_mode, defaults.filter(binding => binding.modes is not none))
+    + as_layer(:device_everywhere, defaults.filter(binding => binding.modes is none))
+}
+
+fn as_layer(layer: Layer, bindings: [Binding]) -> List<Entry> {
+  bindings.map(binding => Entry { layer, binding })
+}
+
+pub fn Entry.matches(self, mode: Text, press: Press) -> Bool {
+  @binding.applies_in(mode) and press.includes(@binding.press)
+}
+
+// A press fires the first entry that matches it, and no other. Returns that entry's position.
+pub fn Keymap.fired(self, mode: Text, press: Press) -> Int? {
+  @entries.find_where(entry => entry.matches(mode, press))
+}
+
+// The mode that a player is in after one press.
+pub fn Keymap.after(self, mode: Text, press: Press) -> Text {
+  position = @fired(mode, press) else return mode
+  @entries[position].binding.to else mode
+}
+
+// The mode that a player is in after a sequence of presses.
+pub spec fn Keymap.follow(self, mode: Text, presses: [Press]) -> Text {
+  last = presses.last() else return mode
+  @after(@follow(mode, presses[..presses.size - 1]), last)
+}
+
+// A press that makes a reserved combination fires the first such binding in the device's file,
+// whatever the game and the mode.
+pub proof fn no_game_overrides_reserved(device: Device, game: Game, mode: Text, press: Press) {
+  spec reserved = reserved_bindings(device)
+  spec keymap = Keymap.new(device, game)
+  claim if reserved.find_where(binding => press.includes(binding.press)) is some(first) {
+    keymap.fired(mode, press) is some(at) and keymap.entries[at].binding == reserved[first]
+  }
+}

@@ -1,7 +1,8 @@
 // A small device that the tests share. The lite model has no paddle.
+import ./keymap { Keymap }
 import ./options { Options }
 import ./presses { Press }
-import ./profiles { Device, Game }
+import ./profiles { Device, Game, Model }
 
 pub const device_text = """
   model=lite,buttons=a+b+l1+home+power
@@ -18,3 +19,9 @@ pub fn device() -> Device { Device.parse("device", device_text) }
 pub fn game(lines: [Text]) -> Game { Game.parse("game", lines.join("\n"), device()) }
 
 pub fn press(line: Str) -> Press { Press.parse(Options.parse(line)) }
+
+pub fn layered(lines: [Text]) -> Keymap { Keymap.new(device(), game(lines)) }
+
+pub fn lite() -> Model { device().models[0] }
+
+pub fn pro() -> Model { device().models[1] }

@@ -1,0 +1,107 @@
+// What a player can do with the buttons of one model.
+//
+// There are endless presses, but a binding that any press fires is also fired by its own press. So
+// trying each binding's own press covers them all.
+import ./keymap { Entry, Keymap }
+import ./presses { Press }
+import ./profiles { Model }
+import ./search { Switch }
+
+// Whether the entry applies in this mode, and the model has its buttons.
+pub fn is_offered(entry: Entry, model: Model, mode: Text) -> Bool {
+  entry.binding.applies_in(mode) and model.can_make(entry.binding.press)
+}
+
+// The entry at this position is fired by its own press, which the model can make.
+pub spec fn is_live(keymap: Keymap, model: Model, mode: Text, at: Int) -> Bool {
+  0 <= at < keymap.entries.size
+    and model.can_make(keymap.entries[at].binding.press)
+    and keymap.fired(mode, keymap.entries[at].binding.press) == at
+}
+
+pub proof fn only_live_entries_fire(keymap: Keymap, model: Model, mode: Text, press: Press) {
+  claim if model.can_make(press) and keymap.fired(mode, press) is some(at) {
+    is_live(keymap, model, mode, at)
+  }
+}
+
+// Returns the positions of the entries that can fire in a mode, in order.
+pub fn live_entries(keymap: Keymap, model: Model, mode: Text) -> List<Int> {
+  claim every at in result { is_live(keymap, model, mode, at) }
+  claim every at in 0..keymap.entries.size {
+    if is_live(keymap, model, mode, at) { result.has(at) }
+  }
+
+  entries = keymap.entries
+  var offered = List<Int>(), live = List<Int>()
+  for at, entry in entries {
+    invariant every i in offered { 0 <= i < at and is_offered(entries[i], model, mode) }
+    invariant every i in 0..at {
+      if is_offered(entries[i], model, mode) { offered.has(i) }
+    }
+
+    invariant every i in live { is_live(keymap, model, mode, i) }
+    invariant every i in 0..at {
+      if is_live(keymap, model, mode, i) { live.has(i) }
+    }
+
+    if not is_offered(entry, model, mode) { continue }
+    if not offered.any(i => entry.binding.press.includes(entries[i].binding.press)) {
+      live.push(at)
+    }
+
+    offered.push(at)
+  }
+
+  live
+}
+
+// A player can only be in the first mode, or in one that a binding switches to.
+pub spec fn is_entered(keymap: Keymap, mode: Text) -> Bool {
+  mode == keymap.start or any entry in keymap.entries { entry.binding.to == mode }
+}
+
+fn entered_modes(keymap: Keymap) -> List<Text> {
+  claim every mode: Text {
+    if is_entered(keymap, mode) { result.has(mode) }
+  }
+
+  var modes = Set.of(keymap.entries.filter_map(entry => entry.binding.to))
+  modes.add(keymap.start)
+  modes.into_list()
+}
+
+// Each switch is one that a player can make.
+pub spec fn are_real(switches: [Switch], keymap: Keymap, model: Model) -> Bool {
+  every switch in switches {
+    model.can_make(switch.press) and keymap.after(switch.from, switch.press) == switch.to
+  }
+}
+
+// There's a switch for each live entry that switches from this mode.
+pub spec fn cover(switches: [Switch], keymap: Keymap, model: Model, mode: Text) -> Bool {
+  every at, entry in keymap.entries {
+    if is_live(keymap, model, mode, at) and entry.binding.to is some(to) {
+      switches.has(Switch { from: mode, press: entry.binding.press, to })
+    }
+  }
+}
+
+pub fn all_switches(keymap: Keymap, model: Model) -> List<Switch> {
+  claim are_real(result, keymap, model)
+  claim every mode: Text {
+    if is_entered(keymap, mode) { cover(result, keymap, model, mode) }
+  }
+
+  entered_modes(keymap).flat_map(mode => switches_from(keymap, model, mode))
+}
+
+pub fn switches_from(keymap: Keymap, model: Model, mode: Text) -> List<Switch> {
+  claim are_real(result, keymap, model)
+  claim cover(result, keymap, model, mode)
+
+  live_entries(keymap, model, mode).filter_map(at => {
+    binding = keymap.entries[at].binding
+    binding.to.map(to => Switch { from: mode, press: binding.press, to })
+  })
+}

@@ -66,6 +66,9 @@ pub fn Keymap.after(self, mode: Text, press: Press) -> Text {
 
 // The mode that a player is in after a sequence of presses.
 pub spec fn Keymap.follow(self, mode: Text, presses: [Press]) -> Text {
+  require mode.size <= Size.max_items()  // As any Text in the code is.
+  claim result.size <= Size.max_items()
+
   last = presses.last() else return mode
   @after(@follow(mode, presses[..presses.size - 1]), last)
 }

@@ -1,0 +1,84 @@
+// Modes that a player can get into, and not get out of to the system menu.
+import ./exploration { Exploration, leads, nothing_is_missed }
+import ./keymap { Keymap }
+import ./presses { Press }
+import ./profiles { Model }
+
+// The presses that lead from the start to a mode.
+pub data Route { presses: List<Press>, mode: Text }
+
+// Any number of presses, even more than a list in the code could hold.
+pub spec data Play { presses: List<Press> }
+
+pub spec fn can_get(keymap: Keymap, model: Model, from: Text, to: Text) -> Bool {
+  any play: Play { leads(keymap, model, from, play.presses, to) }
+}
+
+// The system menu can be reached from every mode that can be reached.
+pub spec fn is_safe(keymap: Keymap, model: Model) -> Bool {
+  every mode: Text {
+    if can_get(keymap, model, keymap.start, mode) { can_get(keymap, model, mode, keymap.menu) }
+  }
+}
+
+// The route leads exactly to the mode that it names, and no presses lead from there to the menu.
+pub spec fn is_trap(keymap: Keymap, model: Model, route: Route) -> Bool {
+  leads(keymap, model, keymap.start, route.presses, route.mode)
+    and not can_get(keymap, model, route.mode, keymap.menu)
+}
+
+pub fn find_traps(found: Exploration) -> List<Route> {
+  claim if result.is_empty() { is_safe(found.keymap, found.model) }
+  claim every route in result { is_trap(found.keymap, found.model, route) }
+
+  proof searches_are_exact(found)
+  found.reachable_modes()
+    .filter(mode => not found.has_way_to_menu(mode))
+    .map(mode => Route { presses: found.route_to(mode), mode })
+}
+
+pub proof fn searches_are_exact(found: Exploration) {
+  spec keymap = found.keymap
+  spec model = found.model
+  claim every mode: Text {
+    if can_get(keymap, model, keymap.start, mode) { found.reaches(mode) }
+  }
+
+  claim every mode: Text {
+    if found.reaches(mode) {
+      found.has_way_to_menu(mode) == can_get(keymap, model, mode, keymap.menu)
+    }
+  }
+
+  prove every from: Text, play: Play, to: Text {
+    if found.reaches(from) and leads(keymap, model, from, play.presses, to) {
+      found.reaches(to) and (to != keymap.menu or found.has_way_to_menu(from))
+    }
+  } by {
+    nothing_is_missed(found, from, play.presses, to)
+  }
+
+  prove every mode: Text {
+    if found.has_way_to_menu(mode) { can_get(keymap, model, mode, keymap.menu) }
+  } by {
+    way_to_menu_is_real(found, mode)
+  }
+}
+
+proof fn way_to_menu_is_real(found: Exploration, mode: Text) {
+  require found.has_way_to_menu(mode)
+  claim can_get(found.keymap, found.model, mode, found.keymap.menu)
+
+  shown_by(
+    found.keymap,
+    found.model,
+    mode,
+    Play { presses: found.way_to_menu(mode) },
+    found.keymap.menu,
+  )
+}
+
+proof fn shown_by(keymap: Keymap, model: Model, from: Text, play: Play, to: Text) {
+  require leads(keymap, model, from, play.presses, to)
+  claim can_get(keymap, model, from, to)
+}

@@ -1,0 +1,31 @@
+import ./samples { layered, lite, pro }
+
+fn traps(lines: [Text], model: Model) -> List<Text> {
+  find_traps(Exploration.new(layered(lines), model))
+    .map(route => "{route.mode}: {route.presses.map(press => press.describe()).join(", ")}")
+}
+
+test "the defaults have no trap" { expect traps([], each(lite(), pro())).is_empty() }
+
+test "a mode whose exit needs a paddle is a trap without one" {
+  lines: List<Text> = ["mode=car", "in=play,tap=a,to=car", "in=car,tap=paddle,to=play"]
+  expect traps(lines, lite()) == ["car: tap a"]
+  expect traps(lines, pro()).is_empty()
+}
+
+test "two modes that lead only to each other are both traps" {
+  lines: List<Text> = ["mode=car", "mode=boat", "tap=a,to=car", "in=car,tap=b,to=boat"]
+  expect traps(lines, pro()) == ["car: tap a", "boat: tap a, tap b"]
+}
+
+test "a masked exit is no exit" {
+  expect traps(["mode=car", "tap=a,to=car", "tap=l1+a,to=system"], pro()) == ["car: tap a"]
+}
+
+test "a game can start in a trap" { expect traps(["tap=home,do=map"], pro()) == ["play: "] }
+
+test "a trap may lie beyond the menu" {
+  expect traps(["mode=car", "in=system,tap=a,to=car"], pro()) == ["car: tap home, tap a"]
+}
+
+test "a mode that nobody can enter isn't a trap" { expect traps(["mode=car"], pro()).is_empty() }

@@ -1,0 +1,35 @@
+// Checks one game on every model of a device.
+import ./exploration { Exploration }
+import ./keymap { Keymap }
+import ./profiles { Device, Game, Model }
+import ./traps { Route, find_traps, is_safe, is_trap }
+
+pub data Findings { model: Model, traps: List<Route> }
+
+pub data Verdict { models: List<Findings> }
+
+pub fn Verdict.passes(self) -> Bool { @models.all(findings => findings.traps.is_empty()) }
+
+pub fn check_game(device: Device, game: Game) -> Verdict {
+  spec layered = Keymap.new(device, game)
+  claim if result.passes() {
+    every model in device.models { is_safe(layered, model) }
+  }
+
+  claim every findings in result.models { findings.are_true(layered) }
+
+  keymap = Keymap.new(device, game)
+  Verdict { models: device.models.map(model => check_model(keymap, model)) }
+}
+
+pub spec fn Findings.are_true(self, keymap: Keymap) -> Bool {
+  every route in @traps { is_trap(keymap, @model, route) }
+}
+
+fn check_model(keymap: Keymap, model: Model) -> Findings {
+  claim result.model == model and result.are_true(keymap)
+  claim if result.traps.is_empty() { is_safe(keymap, model) }
+
+  found = Exploration.new(keymap, model)
+  Findings { model, traps: find_traps(found) }
+}

@@ -75,3 +75,19 @@ test "a file that can't be read is refused" with scenarios {
     expect run_command("").exit_code == 2
   })
 }
+
+test "binding a reserved combination fails a game" with scenarios {
+  with_tool(() => {
+    write_file("game", "hold=power+a,ms=3000,do=horn")
+    expect run_command("device game") == CommandResult {
+      exit_code: 1,
+      stdout: """
+        game: FAIL
+          error: hold power+a 3000ms (game:1) can't override the reserved hold power 2000ms (device:5)
+          model lite: ok
+          model pro: ok
+
+        """,
+    }
+  })
+}

@@ -4,6 +4,11 @@ import ./verdict { Findings, Verdict }
 
 pub fn describe(file: Str, verdict: Verdict) -> Text {
   var report = "{file}: {if verdict.passes() { "PASS" } else { "FAIL" }}\n"
+  for override in verdict.overrides {
+    attempt = override.attempt.describe()
+    report.add("  error: {attempt} can't override the reserved {override.reserved.describe()}\n")
+  }
+
   for findings in verdict.models {
     lines = finding_lines(findings)
     report.add("  model {findings.model.name}:{if lines.is_empty() { " ok" } else { "" }}\n")

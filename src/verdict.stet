@@ -1,14 +1,17 @@
 // Checks one game on every model of a device.
 import ./exploration { Exploration }
 import ./keymap { Keymap }
+import ./overrides { Override, find_overrides, respects_reserved }
 import ./profiles { Device, Game, Model }
 import ./traps { Route, find_traps, is_safe, is_trap }
 
 pub data Findings { model: Model, traps: List<Route> }
 
-pub data Verdict { models: List<Findings> }
+pub data Verdict { overrides: List<Override>, models: List<Findings> }
 
-pub fn Verdict.passes(self) -> Bool { @models.all(findings => findings.traps.is_empty()) }
+pub fn Verdict.passes(self) -> Bool {
+  @overrides.is_empty() and @models.all(findings => findings.traps.is_empty())
+}
 
 pub fn check_game(device: Device, game: Game) -> Verdict {
   spec layered = Keymap.new(device, game)
@@ -16,10 +19,14 @@ pub fn check_game(device: Device, game: Game) -> Verdict {
     every model in device.models { is_safe(layered, model) }
   }
 
+  claim if result.passes() { respects_reserved(device, game) }
   claim every findings in result.models { findings.are_true(layered) }
 
   keymap = Keymap.new(device, game)
-  Verdict { models: device.models.map(model => check_model(keymap, model)) }
+  Verdict {
+    overrides: find_overrides(device, game),
+    models: device.models.map(model => check_model(keymap, model)),
+  }
 }
 
 pub spec fn Findings.are_true(self, keymap: Keymap) -> Bool {

@@ -91,3 +91,18 @@ test "binding a reserved combination fails a game" with scenarios {
     }
   })
 }
+
+test "a masked binding gets one warning for all of its modes" with scenarios {
+  with_tool(() => {
+    write_file("game", "tap=a,do=jump\ntap=paddle+a,do=jump")
+    expect run_command("device game") == CommandResult {
+      stdout: """
+        game: PASS
+          model lite: ok
+          model pro:
+            warning: tap paddle+a (game:2) is masked by tap a (game:1) in play, system
+
+        """,
+    }
+  })
+}

@@ -1,4 +1,6 @@
 // Puts a verdict into words.
+import ./keymap { Keymap }
+import ./masks { Mask }
 import ./traps { Route }
 import ./verdict { Findings, Verdict }
 
@@ -10,7 +12,7 @@ pub fn describe(file: Str, verdict: Verdict) -> Text {
   }
 
   for findings in verdict.models {
-    lines = finding_lines(findings)
+    lines = finding_lines(verdict.keymap, findings)
     report.add("  model {findings.model.name}:{if lines.is_empty() { " ok" } else { "" }}\n")
     for line in lines { report.add("    {line}\n") }
   }
@@ -18,14 +20,22 @@ pub fn describe(file: Str, verdict: Verdict) -> Text {
   report
 }
 
-fn finding_lines(findings: Findings) -> List<Text> {
+fn finding_lines(keymap: Keymap, findings: Findings) -> List<Text> {
   var lines = List<Text>()
   for trap in findings.traps {
     lines.push("error: mode {trap.mode} is a trap, with no way to the system menu")
     lines.push(directions(trap))
   }
 
-  lines
+  lines + mask_lines(keymap, findings.masks)
+}
+
+fn mask_lines(keymap: Keymap, masks: [Mask]) -> List<Text> {
+  masks.group_by(mask => (mask.masked, mask.by)).map(((masked, by), group) => {
+    loser = keymap.entries[masked].binding.describe()
+    winner = keymap.entries[by].binding.describe()
+    "warning: {loser} is masked by {winner} in {group.map(mask => mask.mode).join(", ")}"
+  })
 }
 
 fn directions(route: Route) -> Text {

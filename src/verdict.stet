@@ -1,13 +1,14 @@
 // Checks one game on every model of a device.
 import ./exploration { Exploration }
 import ./keymap { Keymap }
+import ./masks { Mask, find_masks }
 import ./overrides { Override, find_overrides, respects_reserved }
 import ./profiles { Device, Game, Model }
 import ./traps { Route, find_traps, is_safe, is_trap }
 
-pub data Findings { model: Model, traps: List<Route> }
+pub data Findings { model: Model, traps: List<Route>, masks: List<Mask> }
 
-pub data Verdict { overrides: List<Override>, models: List<Findings> }
+pub data Verdict { keymap: Keymap, overrides: List<Override>, models: List<Findings> }
 
 pub fn Verdict.passes(self) -> Bool {
   @overrides.is_empty() and @models.all(findings => findings.traps.is_empty())
@@ -15,6 +16,7 @@ pub fn Verdict.passes(self) -> Bool {
 
 pub fn check_game(device: Device, game: Game) -> Verdict {
   spec layered = Keymap.new(device, game)
+  claim result.keymap == layered
   claim if result.passes() {
     every model in device.models { is_safe(layered, model) }
   }
@@ -24,6 +26,7 @@ pub fn check_game(device: Device, game: Game) -> Verdict {
 
   keymap = Keymap.new(device, game)
   Verdict {
+    keymap,
     overrides: find_overrides(device, game),
     models: device.models.map(model => check_model(keymap, model)),
   }
@@ -31,6 +34,7 @@ pub fn check_game(device: Device, game: Game) -> Verdict {
 
 pub spec fn Findings.are_true(self, keymap: Keymap) -> Bool {
   every route in @traps { is_trap(keymap, @model, route) }
+    and every mask in @masks { mask.is_true(keymap, @model) }
 }
 
 fn check_model(keymap: Keymap, model: Model) -> Findings {
@@ -38,5 +42,5 @@ fn check_model(keymap: Keymap, model: Model) -> Findings {
   claim if result.traps.is_empty() { is_safe(keymap, model) }
 
   found = Exploration.new(keymap, model)
-  Findings { model, traps: find_traps(found) }
+  Findings { model, traps: find_traps(found), masks: find_masks(found) }
 }

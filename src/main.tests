@@ -47,7 +47,14 @@ test "a trap on one model fails the game, and no other game" with scenarios {
 test "a game may start in its trap" with scenarios {
   with_tool(() => {
     write_file("game", "mode=title,start")
-    expect run_command("device game").stdout.ends_with("menu\n      the player starts there\n")
+    findings = [
+      "    error: mode title is a trap, with no way to the system menu\n",
+      "      the player starts there\n",
+      "    warning: mode play is unreachable\n",
+      "    warning: mode system is unreachable\n",
+    ].join("")
+    expect run_command("device game").stdout
+      == "game: FAIL\n  model lite:\n{findings}  model pro:\n{findings}"
   })
 }
 
@@ -84,8 +91,10 @@ test "binding a reserved combination fails a game" with scenarios {
       stdout: """
         game: FAIL
           error: hold power+a 3000ms (game:1) can't override the reserved hold power 2000ms (device:5)
-          model lite: ok
-          model pro: ok
+          model lite:
+            warning: action horn is unreachable: hold power+a 3000ms (game:1) loses to hold power 2000ms (device:5)
+          model pro:
+            warning: action horn is unreachable: hold power+a 3000ms (game:1) loses to hold power 2000ms (device:5)
 
         """,
     }
@@ -101,6 +110,25 @@ test "a masked binding gets one warning for all of its modes" with scenarios {
           model lite: ok
           model pro:
             warning: tap paddle+a (game:2) is masked by tap a (game:1) in play, system
+
+        """,
+    }
+  })
+}
+
+test "an unreachable action comes with its reason" with scenarios {
+  with_tool(() => {
+    write_file("game", "mode=car\nin=car,tap=a,do=horn\ntap=l1+paddle,do=boost")
+    expect run_command("device game") == CommandResult {
+      stdout: """
+        game: PASS
+          model lite:
+            warning: mode car is unreachable
+            warning: action horn is unreachable: tap a (game:2) is in no reachable mode
+            warning: action boost is unreachable: tap l1+paddle (game:3) needs paddle, which this model lacks
+          model pro:
+            warning: mode car is unreachable
+            warning: action horn is unreachable: tap a (game:2) is in no reachable mode
 
         """,
     }

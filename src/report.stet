@@ -2,6 +2,7 @@
 import ./keymap { Keymap }
 import ./masks { Mask }
 import ./traps { Route }
+import ./unreachable { LostAction }
 import ./verdict { Findings, Verdict }
 
 pub fn describe(file: Str, verdict: Verdict) -> Text {
@@ -27,7 +28,20 @@ fn finding_lines(keymap: Keymap, findings: Findings) -> List<Text> {
     lines.push(directions(trap))
   }
 
-  lines + mask_lines(keymap, findings.masks)
+  lines
+    + mask_lines(keymap, findings.masks)
+    + findings.lost_modes.map(mode => "warning: mode {mode} is unreachable")
+    + findings.lost_actions.map(lost_action_line)
+}
+
+fn lost_action_line(lost: LostAction) -> Text {
+  reason = match lost.obstacle {
+    :missing_buttons(buttons) => "needs {buttons.join("+")}, which this model lacks"
+    :mode_unreachable => "is in no reachable mode"
+    :press_taken(winner) => "loses to {winner.describe()}"
+  }
+
+  "warning: action {lost.action} is unreachable: {lost.binding.describe()} {reason}"
 }
 
 fn mask_lines(keymap: Keymap, masks: [Mask]) -> List<Text> {

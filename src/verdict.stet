@@ -4,9 +4,16 @@ import ./keymap { Keymap }
 import ./masks { Mask, find_masks }
 import ./overrides { Override, find_overrides, respects_reserved }
 import ./profiles { Device, Game, Model }
-import ./traps { Route, find_traps, is_safe, is_trap }
+import ./traps { Route, can_get, find_traps, is_safe, is_trap }
+import ./unreachable { LostAction, find_lost_actions, find_lost_modes, is_never_done }
 
-pub data Findings { model: Model, traps: List<Route>, masks: List<Mask> }
+pub data Findings {
+  model: Model,
+  traps: List<Route>,
+  masks: List<Mask>,
+  lost_modes: List<Text>,
+  lost_actions: List<LostAction>,
+}
 
 pub data Verdict { keymap: Keymap, overrides: List<Override>, models: List<Findings> }
 
@@ -35,6 +42,8 @@ pub fn check_game(device: Device, game: Game) -> Verdict {
 pub spec fn Findings.are_true(self, keymap: Keymap) -> Bool {
   every route in @traps { is_trap(keymap, @model, route) }
     and every mask in @masks { mask.is_true(keymap, @model) }
+    and every mode in @lost_modes { not can_get(keymap, @model, keymap.start, mode) }
+    and every lost in @lost_actions { is_never_done(keymap, @model, lost.action) }
 }
 
 fn check_model(keymap: Keymap, model: Model) -> Findings {
@@ -42,5 +51,11 @@ fn check_model(keymap: Keymap, model: Model) -> Findings {
   claim if result.traps.is_empty() { is_safe(keymap, model) }
 
   found = Exploration.new(keymap, model)
-  Findings { model, traps: find_traps(found), masks: find_masks(found) }
+  Findings {
+    model,
+    traps: find_traps(found),
+    masks: find_masks(found),
+    lost_modes: find_lost_modes(found),
+    lost_actions: find_lost_actions(found),
+  }
 }

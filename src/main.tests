@@ -134,3 +134,19 @@ test "an unreachable action comes with its reason" with scenarios {
     }
   })
 }
+
+test "a menu that can't be left gets a warning" with scenarios {
+  with_tool(() => {
+    write_file("game", "tap=b,do=duck\nin=system,tap=a,to=system\nin=system,tap=paddle,to=play")
+    expect run_command("device game") == CommandResult {
+      stdout: """
+        game: PASS
+          model lite:
+            warning: mode system, the system menu, can't be left
+              to get there: tap home
+          model pro: ok
+
+        """,
+    }
+  })
+}

@@ -28,6 +28,11 @@ fn finding_lines(keymap: Keymap, findings: Findings) -> List<Text> {
     lines.push(directions(trap))
   }
 
+  if findings.closed_menu is some(route) {
+    lines.push("warning: mode {route.mode}, the system menu, can't be left")
+    lines.push(directions(route))
+  }
+
   lines
     + mask_lines(keymap, findings.masks)
     + findings.lost_modes.map(mode => "warning: mode {mode} is unreachable")

@@ -1,6 +1,7 @@
 // Modes that a player can get into, and not get out of to the system menu.
 import ./exploration { Exploration, leads, nothing_is_missed }
 import ./keymap { Keymap }
+import ./moves { switches_from }
 import ./presses { Press }
 import ./profiles { Model }
 
@@ -35,6 +36,18 @@ pub fn find_traps(found: Exploration) -> List<Route> {
   found.reachable_modes()
     .filter(mode => not found.has_way_to_menu(mode))
     .map(mode => Route { presses: found.route_to(mode), mode })
+}
+
+// Returns the route to the system menu, if a player can get there and then can't leave it.
+pub fn find_closed_menu(found: Exploration) -> Route? {
+  claim if result is some(route) {
+    leads(found.keymap, found.model, found.keymap.start, route.presses, route.mode)
+  }
+
+  menu = found.keymap.menu
+  if not found.reaches(menu) { return none }
+  if switches_from(found.keymap, found.model, menu).any(switch => switch.to != menu) { return none }
+  Route { presses: found.route_to(menu), mode: menu }
 }
 
 pub proof fn searches_are_exact(found: Exploration) {

@@ -1,15 +1,16 @@
 // Checks one game on every model of a device.
-import ./exploration { Exploration }
+import ./exploration { Exploration, leads }
 import ./keymap { Keymap }
 import ./masks { Mask, find_masks }
 import ./overrides { Override, find_overrides, respects_reserved }
 import ./profiles { Device, Game, Model }
-import ./traps { Route, can_get, find_traps, is_safe, is_trap }
+import ./traps { Route, can_get, find_closed_menu, find_traps, is_safe, is_trap }
 import ./unreachable { LostAction, find_lost_actions, find_lost_modes, is_never_done }
 
 pub data Findings {
   model: Model,
   traps: List<Route>,
+  closed_menu: Route?,
   masks: List<Mask>,
   lost_modes: List<Text>,
   lost_actions: List<LostAction>,
@@ -44,6 +45,11 @@ pub spec fn Findings.are_true(self, keymap: Keymap) -> Bool {
     and every mask in @masks { mask.is_true(keymap, @model) }
     and every mode in @lost_modes { not can_get(keymap, @model, keymap.start, mode) }
     and every lost in @lost_actions { is_never_done(keymap, @model, lost.action) }
+    and if @closed_menu is some(route) {
+      leads(keymap, @model, keymap.start, route.presses, route.mode)
+    } else {
+      true
+    }
 }
 
 fn check_model(keymap: Keymap, model: Model) -> Findings {
@@ -54,6 +60,7 @@ fn check_model(keymap: Keymap, model: Model) -> Findings {
   Findings {
     model,
     traps: find_traps(found),
+    closed_menu: find_closed_menu(found),
     masks: find_masks(found),
     lost_modes: find_lost_modes(found),
     lost_actions: find_lost_actions(found),

@@ -59,11 +59,9 @@ const device_only: List<Keyword> = [:model, :menu, :reserved]
 
 fn Draft.read(edit self, file: Str, text: Str) {
   var messages = List<Text>()
-  for index, whole_line in text.trim_prefix("\u{feff}").lines() {
-    line = whole_line.cut('#').0.trim()
-    if line.is_empty() { continue }
+  for index, line in text.trim_prefix("\u{feff}").lines() {
     place = Place { file, line: index + 1 }
-    @add(Options.parse(line), place) catch e { messages.push("{place.describe()}: {e.message}") }
+    @add(line, place) catch e { messages.push("{place.describe()}: {e.message}") }
   }
 
   // Names are checked last, since they may be declared further down. After a bad line they aren't
@@ -75,7 +73,25 @@ fn Draft.read(edit self, file: Str, text: Str) {
   if not messages.is_empty() { fail Invalid { messages } }
 }
 
-fn Draft.add(edit self, options: Options, place: Place) {
+// A comment mustn't hide options by accident. So "#" inside a word starts none, and a file whose
+// lines end in a bare CR, which would read as one long comment, is refused.
+fn without_comment(line: Str) -> Str {
+  if line.trim().has('\r') {
+    fail Mistake { message: "lines have to end with LF or CR LF" }
+  }
+
+  for at, byte in line.bytes {
+    if byte == '#' and (at == 0 or line[at - 1].is_space()) { return line[..at] }
+  }
+
+  line
+}
+
+fn Draft.add(edit self, line: Str, place: Place) {
+  content = without_comment(line).trim()
+  if content.is_empty() { return }
+
+  options = Options.parse(content)
   for key in device_only {
     if options.has(key) and not @is_device { fail mistake(key, "belongs in the device's file") }
   }

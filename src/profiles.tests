@@ -28,6 +28,11 @@ test "comments, blank lines, CR LF and a byte-order mark are skipped" {
   expect sample.bindings.map(binding => binding.describe()) == ["tap a (game:3)"]
 }
 
+test "a comment can't hide options by accident" {
+  expect game_errors(["# Racing\rtap=a,turbo\r"]) == ["game:1: lines have to end with LF or CR LF"]
+  expect game_errors(["tap=a,do=note_c#,turbo"]) == [`game:1: unknown key "turbo"`]
+}
+
 test "every bad line is reported" {
   expect game_errors(["mode=car,turbo", "tap=a,to=car", "tap=,do=jump", "do=jump"]) == [
     `game:1: unknown key "turbo"`,

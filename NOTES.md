@@ -19,3 +19,17 @@ SPEC.md gives no file format, and doesn't say how the device reads a press. Thes
 4. A mode that's reported as a trap really has no way to the system menu.
 5. A binding that's reported as masked never fires there, and an action that's reported as unreachable can't be done.
 6. A file with an unknown key or a missing value never passes.
+
+## Other rules
+- A game binds a reserved combination if its press would fire one, even with more buttons or a longer hold.
+- A reserved binding covers every mode, so it can't have `in`.
+- A game's bindings apply in the system menu too, if they have no `in` or name it.
+- Binding the very same press in a higher layer replaces the lower binding, with no warning that it's masked, unless the higher one is reserved.
+- Masks are reported only in reachable modes, on models that have the masked binding's buttons.
+- An action is unreachable on a model if none of its bindings can fire there. Each of them gets a line, even a default that the game replaced.
+- Every trapped mode is reported, nearest first, with the fewest presses from the start.
+- Names have ASCII letters, digits, `_` and `-`, and case matters. Files are UTF-8, with LF or CR LF.
+- A device needs a model, one `start` and one `menu`. A button has to be on some model, and a mode has to be declared, anywhere in the game's file or the device's.
+- A key, a name in a list, a model or a mode that's given twice is refused, but a game may name one of the device's modes again to `start` there.
+- A flag with a value, and an empty option, are refused. A comma at the end of a line is ignored, as getsubopt does.
+- An invalid file gets a message for each bad line on standard error, and no verdict. Other games are still checked, and the highest exit code wins.

@@ -150,3 +150,16 @@ test "a menu that can't be left gets a warning" with scenarios {
     }
   })
 }
+
+const examples = embed "../examples/"
+const readme: [u8] = embed "../README.md"
+
+test "README.md shows what the examples print" with scenarios {
+  with_tool(() => {
+    for (name, bytes) in examples { write_file(name, bytes) }
+    outcome = run_command("handheld.device puzzle.profile racer.profile")
+    expect outcome.exit_code == 1
+    shown = outcome.stdout.lines().map(line => "    {line}\n").join("")
+    expect readme.contains("racer.profile\n{shown}\n")
+  })
+}

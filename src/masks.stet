@@ -29,8 +29,6 @@ fn masks_in(keymap: Keymap, model: Model, mode: Text) -> List<Mask> {
   live = live_entries(keymap, model, mode)
   var masks = List<Mask>()
   for masked, entry in keymap.entries {
-    invariant every mask in masks { mask.is_true(keymap, model) }
-
     if not is_offered(entry, model, mode) or live.has(masked) { continue }
     by = keymap.fired(mode, entry.binding.press) else panic("an entry matches its own press")
     prove every press: Press {

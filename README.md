@@ -66,7 +66,8 @@ whether or not a file mentions them.
 ## What's only tested
 - Reading the files, including the C code, and refusing unknown keys and missing values.
 - That matching, and the order of the layers below the reserved one, are as described above. The
-  proofs take src/keymap.stet as the definition of what a press does.
+  proofs take src/keymap.stet as the definition of what a press does, and `Model.can_make` as that
+  of which presses a model allows.
 - That every trap and warning is listed, that the sequences are the shortest, the reasons given for
   unreachable actions, and the warning about a menu that can't be left.
 - The report's wording, the exit codes, and that a check finishes. 1,000 modes with 10,000 bindings

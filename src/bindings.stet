@@ -15,7 +15,19 @@ pub data Binding {
   place: Place,
 } where not is_reserved or modes is none
 
+// The binding has no "in", or names this mode there.
+pub spec fn Binding.covers(self, mode: Text) -> Bool {
+  @modes is none or any named in (@modes else []) { named == mode }
+}
+
+// The binding fires on this press, unless another comes before it.
+pub spec fn Binding.answers(self, mode: Text, press: Press) -> Bool {
+  @covers(mode) and press.makes(@press)
+}
+
 pub fn Binding.applies_in(self, mode: Text) -> Bool {
+  claim result == @covers(mode)
+
   if @modes is some(modes) { modes.has(mode) } else { true }
 }
 

@@ -55,11 +55,25 @@ pub fn Entry.matches(self, mode: Text, press: Press) -> Bool {
 
 // A press fires the first entry that matches it, and no other. Returns that entry's position.
 pub fn Keymap.fired(self, mode: Text, press: Press) -> Int? {
+  claim if result is some(at) {
+    0 <= at < @entries.size and @entries[at].binding.answers(mode, press)
+  }
+
+  claim every earlier in 0..(result else @entries.size) {
+    not @entries[earlier].binding.answers(mode, press)
+  }
+
   @entries.find_where(entry => entry.matches(mode, press))
 }
 
 // The mode that a player is in after one press.
 pub fn Keymap.after(self, mode: Text, press: Press) -> Text {
+  claim if @fired(mode, press) is some(at) and @entries[at].binding.to is some(to) {
+    result == to
+  } else {
+    result == mode
+  }
+
   position = @fired(mode, press) else return mode
   @entries[position].binding.to else mode
 }
@@ -78,7 +92,7 @@ pub spec fn Keymap.follow(self, mode: Text, presses: [Press]) -> Text {
 pub proof fn no_game_overrides_reserved(device: Device, game: Game, mode: Text, press: Press) {
   spec reserved = reserved_bindings(device)
   spec keymap = Keymap.new(device, game)
-  claim if reserved.find_where(binding => press.includes(binding.press)) is some(first) {
+  claim if reserved.find_where(binding => press.makes(binding.press)) is some(first) {
     keymap.fired(mode, press) is some(at) and keymap.entries[at].binding == reserved[first]
   }
 }

@@ -8,7 +8,7 @@ pub data Override { attempt: Binding, reserved: Binding }
 // None of the game's bindings asks for a press that makes a reserved combination.
 pub spec fn respects_reserved(device: Device, game: Game) -> Bool {
   every own in game.bindings {
-    every other in device.bindings { not (other.is_reserved and own.press.includes(other.press)) }
+    every other in device.bindings { not (other.is_reserved and own.press.makes(other.press)) }
   }
 }
 

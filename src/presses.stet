@@ -9,9 +9,22 @@ pub data Press { buttons: List<Text>, gesture: Gesture = :tap }
 
 const default_hold_ms = 500
 
-// Whether making this press also makes `other`: it has all of the other's buttons, and either both
-// are taps, or both are holds and this one lasts at least as long.
+// What the claims mean by making a combination: all of its buttons are down, and either both are
+// taps, or both are holds and the press lasts long enough. It's kept apart from `includes`, so that
+// a slip in either fails the proof.
+pub spec fn Press.makes(self, combination: Press) -> Bool {
+  every button in combination.buttons { @buttons.has(button) }
+    and match (@gesture, combination.gesture) {
+      (:tap, :tap) => true
+      (:hold(held), :hold(needed)) => needed <= held
+      (:tap, :hold(_)) | (:hold(_), :tap) => false
+    }
+}
+
+// Whether making this press also makes `other`.
 pub fn Press.includes(self, other: Press) -> Bool {
+  claim result == @makes(other)
+
   is_long_enough = match other.gesture {
     :tap => @gesture is :tap
     :hold(needed) => @gesture is :hold(held) and held >= needed

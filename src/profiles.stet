@@ -6,6 +6,8 @@ import ./presses { Press }
 pub data Model { name: Text, buttons: List<Text> }
 
 pub fn Model.can_make(self, press: Press) -> Bool {
+  claim result == every button in press.buttons { @buttons.has(button) }
+
   press.buttons.all(button => @buttons.has(button))
 }
 

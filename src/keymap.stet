@@ -17,9 +17,19 @@ pub data Keymap {
 
 pub fn Keymap.new(device: Device, game: Game) -> Keymap {
   claim result.menu == device.menu and result.start == (game.start else device.start)
+  claim result.modes == device.modes + game.modes
   spec reserved = reserved_bindings(device)
   claim result.entries.size >= reserved.size
   claim every at, binding in reserved { result.entries[at].binding == binding }
+
+  // No binding is dropped, added or moved, and each is marked with its own layer.
+  claim result.entries.map(entry => entry.binding)
+    == written_in(:reserved, device, game)
+      + written_in(:game_mode, device, game)
+      + written_in(:game_everywhere, device, game)
+      + written_in(:device_mode, device, game)
+      + written_in(:device_everywhere, device, game)
+  claim every entry in result.entries { written_in(entry.layer, device, game).has(entry.binding) }
 
   Keymap {
     modes: device.modes + game.modes,
@@ -33,12 +43,34 @@ spec fn reserved_bindings(device: Device) -> [Binding] {
   device.bindings.filter(binding => binding.is_reserved)
 }
 
+// The lines of the two files that belong in a layer.
+spec fn written_in(layer: Layer, device: Device, game: Game) -> [Binding] {
+  match layer {
+    :reserved => reserved_bindings(device)
+    :game_mode => game.bindings.filter(own => own.modes is not none)
+    :game_everywhere => game.bindings.filter(own => own.modes is none)
+    :device_mode => device.bindings.filter(own => not own.is_reserved and own.modes is not none)
+    :device_everywhere => device.bindings.filter(own => not own.is_reserved and own.modes is none)
+  }
+}
+
 fn reserved_layer(device: Device) -> List<Entry> {
   as_layer(:reserved, device.bindings.filter(binding => binding.is_reserved))
 }
 
 fn ordinary_layers(device: Device, game: Game) -> List<Entry> {
+  claim result.map(entry => entry.binding)
+    == written_in(:game_mode, device, game)
+      + written_in(:game_everywhere, device, game)
+      + written_in(:device_mode, device, game)
+      + written_in(:device_everywhere, device, game)
+  claim every entry in result { written_in(entry.layer, device, game).has(entry.binding) }
+
   defaults = device.bindings.filter(binding => not binding.is_reserved)
+  prove defaults.filter(binding => binding.modes is not none)
+    == written_in(:device_mode, device, game)
+  prove defaults.filter(binding => binding.modes is none)
+    == written_in(:device_everywhere, device, game)
   as_layer(:game_mode, game.bindings.filter(binding => binding.modes is not none))
     + as_layer(:game_everywhere, game.bindings.filter(binding => binding.modes is none))
     + as_layer(:device_mode, defaults.filter(binding => binding.modes is not none))
@@ -46,6 +78,9 @@ fn ordinary_layers(device: Device, game: Game) -> List<Entry> {
 }
 
 fn as_layer(layer: Layer, bindings: [Binding]) -> List<Entry> {
+  claim result.map(entry => entry.binding) == bindings
+  claim every entry in result { entry.layer == layer and bindings.has(entry.binding) }
+
   bindings.map(binding => Entry { layer, binding })
 }
 
@@ -94,5 +129,23 @@ pub proof fn no_game_overrides_reserved(device: Device, game: Game, mode: Text, 
   spec keymap = Keymap.new(device, game)
   claim if reserved.find_where(binding => press.makes(binding.press)) is some(first) {
     keymap.fired(mode, press) is some(at) and keymap.entries[at].binding == reserved[first]
+  }
+}
+
+// A game's binding never loses to a default that isn't reserved.
+pub proof fn game_beats_defaults(device: Device, game: Game, mode: Text, press: Press) {
+  spec keymap = Keymap.new(device, game)
+  claim if any own in game.bindings { own.answers(mode, press) } {
+    keymap.fired(mode, press) is some(at)
+      and (game.bindings.has(keymap.entries[at].binding) or keymap.entries[at].binding.is_reserved)
+  }
+}
+
+// A default still works wherever the game doesn't bind the press.
+pub proof fn defaults_are_kept(device: Device, game: Game, mode: Text, press: Press) {
+  spec keymap = Keymap.new(device, game)
+  claim if any default in device.bindings { default.answers(mode, press) }
+      and not any own in game.bindings { own.answers(mode, press) } {
+    keymap.fired(mode, press) is some(at) and device.bindings.has(keymap.entries[at].binding)
   }
 }

@@ -11,10 +11,13 @@ SPEC.md gives no file format, and doesn't say how the device reads a press. Thes
 - **Is the system menu a mode or an action?** A mode, which the device file marks.
 - **What fails a profile, apart from a trap?** Only a game's attempt to bind a reserved combination.
   Masked bindings, unreachable actions and modes, and a menu with no way out are warnings.
+- **Should a device fail if one reserved binding masks another?** It doesn't. With a reserved
+  `tap=home` above a reserved `tap=home+a`, the second never fires, and gets the usual warning.
 
 ## Rules that must always hold
 1. If a profile passes, then on every model, whatever I've pressed, I can still get to the system menu.
-2. A reserved combination does what the maker said, in every mode of every game.
+2. If my press makes a reserved combination, no game or mode changes what it does. It fires the first
+   reserved binding in the device's file that it matches.
 3. If I make the presses in a report, on the model that it names, I end up in exactly the mode that it names.
 4. A mode that's reported as a trap really has no way to the system menu.
 5. A binding that's reported as masked never fires there, and an action that's reported as unreachable can't be done.

@@ -57,7 +57,9 @@ whether or not a file mentions them.
 
 - If a profile passes, then on every model the system menu can be reached from every reachable mode,
   and the game binds no reserved combination.
-- A press that makes a reserved combination fires the device's reserved binding, in any game and mode.
+- A press that makes a reserved combination fires the first reserved binding that it matches, in any
+  game and mode. That may not be the one you meant: a reserved `tap=home` masks a reserved
+  `tap=home+a` below it.
 - Each sequence of presses in a verdict can be made on its model, and leads exactly to the mode that it names.
 - No presses lead from a reported trap to the system menu.
 - A binding that's reported as masked never fires in that mode. No presses get to an action or a

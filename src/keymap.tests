@@ -31,6 +31,12 @@ test "within a layer, the earlier line wins" {
   expect keymap.action("play", "tap=a+b") == "jump"
 }
 
+test "a reserved combination loses to an earlier one that's part of it" {
+  lines = "tap=home,do=quit,reserved\ntap=home+a,do=screenshot,reserved"
+  keymap = Keymap.new(Device.parse("device", "{device_text}\n{lines}"), Game {})
+  expect keymap.action(each("play", "system"), "tap=home+a") == "quit"
+}
+
 test "a reserved combination beats whatever a game binds" {
   attempt = each("hold=power,ms=2000", "hold=power,ms=1", "hold=power+a,ms=3000")
   keymap = Keymap.new(device(), game(["mode=car", "in=car,{attempt},do=horn"]))

@@ -101,6 +101,18 @@ test "binding a reserved combination fails a game" with scenarios {
   })
 }
 
+test "a reserved combination that an earlier one masks gets a warning" with scenarios {
+  with_tool(() => {
+    write_file("device", "{device_text}\ntap=l1,do=mute,reserved\ntap=l1+a,do=shot,reserved")
+    findings = [
+      "    warning: tap l1+a (device:9) is masked by tap l1 (device:8) in play, system\n",
+      "    warning: action shot is unreachable: tap l1+a (device:9) loses to tap l1 (device:8)\n",
+    ].join("")
+    expect run_command("device")
+      == CommandResult { stdout: "device: PASS\n  model lite:\n{findings}  model pro:\n{findings}" }
+  })
+}
+
 test "a masked binding gets one warning for all of its modes" with scenarios {
   with_tool(() => {
     write_file("game", "tap=a,do=jump\ntap=paddle+a,do=jump")

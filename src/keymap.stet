@@ -43,6 +43,12 @@ spec fn reserved_bindings(device: Device) -> [Binding] {
   device.bindings.filter(binding => binding.is_reserved)
 }
 
+// The first reserved binding in the device's file whose combination this press makes.
+pub spec fn reserved_for(device: Device, press: Press) -> Binding? {
+  reserved = reserved_bindings(device)
+  reserved[try reserved.find_where(binding => press.makes(binding.press))]
+}
+
 // The lines of the two files that belong in a layer.
 spec fn written_in(layer: Layer, device: Device, game: Game) -> [Binding] {
   match layer {
@@ -125,10 +131,9 @@ pub spec fn Keymap.follow(self, mode: Text, presses: [Press]) -> Text {
 // A press that makes a reserved combination fires the first such binding in the device's file,
 // whatever the game and the mode.
 pub proof fn no_game_overrides_reserved(device: Device, game: Game, mode: Text, press: Press) {
-  spec reserved = reserved_bindings(device)
   spec keymap = Keymap.new(device, game)
-  claim if reserved.find_where(binding => press.makes(binding.press)) is some(first) {
-    keymap.fired(mode, press) is some(at) and keymap.entries[at].binding == reserved[first]
+  claim if reserved_for(device, press) is some(reserved) {
+    keymap.fired(mode, press) is some(at) and keymap.entries[at].binding == reserved
   }
 }
 

@@ -1,4 +1,4 @@
-import ./samples { device, game }
+import ./samples { device, device_text, game }
 
 fn overridden(press: Str) -> List<Text> {
   find_overrides(device(), game(["{press},do=horn"])).map(found => found.reserved.describe())
@@ -7,6 +7,15 @@ fn overridden(press: Str) -> List<Text> {
 test "a reserved combination can't be bound, even with more buttons or a longer hold" {
   press = each("hold=power,ms=2000", "in=play,hold=a+power,ms=2000", "hold=power,ms=2001")
   expect overridden(press) == ["hold power 2000ms (device:5)"]
+}
+
+test "each attempt is paired with the reserved binding that its press fires" {
+  lines = "tap=l1+b,do=mute,reserved\ntap=l1+a,do=shot,reserved\ntap=a,do=wake,reserved"
+  strict = Device.parse("device", "{device_text}\n{lines}")
+  profile = Game.parse("game", "tap=a+l1,do=roll\ntap=b,do=duck\ntap=a+b,do=jump", strict)
+  expect find_overrides(strict, profile)
+      .map(found => (found.attempt.place.line, found.reserved.place.line))
+    == [(1, 9), (3, 10)]
 }
 
 test "a tap, a shorter hold and an ordinary default are free" {

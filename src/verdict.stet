@@ -2,7 +2,7 @@
 import ./exploration { Exploration, leads }
 import ./keymap { Keymap }
 import ./masks { Mask, find_masks }
-import ./overrides { Override, find_overrides, respects_reserved }
+import ./overrides { Override, are_the_overrides, find_overrides, respects_reserved }
 import ./profiles { Device, Game, Model }
 import ./traps { Route, can_get, find_closed_menu, find_traps, is_safe, is_trap }
 import ./unreachable { LostAction, find_lost_actions, find_lost_modes, is_never_done }
@@ -30,6 +30,7 @@ pub fn check_game(device: Device, game: Game) -> Verdict {
   }
 
   claim if result.passes() { respects_reserved(device, game) }
+  claim are_the_overrides(result.overrides, device, game)
   claim every findings in result.models { findings.are_true(layered) }
 
   keymap = Keymap.new(device, game)

@@ -97,3 +97,13 @@ pub spec fn Exploration.way_to_menu(self, mode: Text) -> [Press] {
   proof follow_first(@keymap, mode, reversed.press, rest)
   [reversed.press] + rest
 }
+
+// The presses that show that a mode which was reached really can be.
+pub spec fn Exploration.way_from_start(self, mode: Text) -> [Press] {
+  require @reaches(mode)
+  claim leads(@keymap, @model, @keymap.start, result, mode)
+  decreases @from_start[mode].distance
+
+  switch = @from_start[mode].by else return []
+  @way_from_start(switch.from) + [switch.press]
+}

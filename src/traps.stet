@@ -28,9 +28,20 @@ pub spec fn is_trap(keymap: Keymap, model: Model, route: Route) -> Bool {
     and not can_get(keymap, model, route.mode, keymap.menu)
 }
 
+// There's a route to each mode that a player can get into, and not out of to the menu.
+pub spec fn has_every_trap(routes: [Route], keymap: Keymap, model: Model) -> Bool {
+  every mode: Text {
+    if can_get(keymap, model, keymap.start, mode)
+        and not can_get(keymap, model, mode, keymap.menu) {
+      any route in routes { route.mode == mode }
+    }
+  }
+}
+
 pub fn find_traps(found: Exploration) -> List<Route> {
-  claim if result.is_empty() { is_safe(found.keymap, found.model) }
+  claim result.is_empty() == is_safe(found.keymap, found.model)
   claim every route in result { is_trap(found.keymap, found.model, route) }
+  claim has_every_trap(result, found.keymap, found.model)
 
   proof searches_are_exact(found)
   found.reachable_modes()
@@ -54,7 +65,7 @@ pub proof fn searches_are_exact(found: Exploration) {
   spec keymap = found.keymap
   spec model = found.model
   claim every mode: Text {
-    if can_get(keymap, model, keymap.start, mode) { found.reaches(mode) }
+    found.reaches(mode) == can_get(keymap, model, keymap.start, mode)
   }
 
   claim every mode: Text {
@@ -75,6 +86,12 @@ pub proof fn searches_are_exact(found: Exploration) {
     if found.has_way_to_menu(mode) { can_get(keymap, model, mode, keymap.menu) }
   } by {
     way_to_menu_is_real(found, mode)
+  }
+
+  prove every mode: Text {
+    if found.reaches(mode) { can_get(keymap, model, keymap.start, mode) }
+  } by {
+    shown_by(keymap, model, keymap.start, Play { presses: found.way_from_start(mode) }, mode)
   }
 }
 

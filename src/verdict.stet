@@ -4,7 +4,7 @@ import ./keymap { Keymap }
 import ./masks { Mask, find_masks }
 import ./overrides { Override, are_the_overrides, find_overrides, respects_reserved }
 import ./profiles { Device, Game, Model }
-import ./traps { Route, can_get, find_closed_menu, find_traps, is_safe, is_trap }
+import ./traps { Route, can_get, find_closed_menu, find_traps, has_every_trap, is_safe, is_trap }
 import ./unreachable { LostAction, find_lost_actions, find_lost_modes, is_never_done }
 
 pub data Findings {
@@ -25,13 +25,14 @@ pub fn Verdict.passes(self) -> Bool {
 pub fn check_game(device: Device, game: Game) -> Verdict {
   spec layered = Keymap.new(device, game)
   claim result.keymap == layered
-  claim if result.passes() {
-    every model in device.models { is_safe(layered, model) }
-  }
-
-  claim if result.passes() { respects_reserved(device, game) }
+  claim result.passes()
+    == (respects_reserved(device, game)
+      and every model in device.models { is_safe(layered, model) })
+  claim result.models.map(findings => findings.model) == device.models
   claim are_the_overrides(result.overrides, device, game)
-  claim every findings in result.models { findings.are_true(layered) }
+  claim every findings in result.models {
+    findings.are_true(layered) and findings.are_complete(layered)
+  }
 
   keymap = Keymap.new(device, game)
   Verdict {
@@ -53,9 +54,13 @@ pub spec fn Findings.are_true(self, keymap: Keymap) -> Bool {
     }
 }
 
+pub spec fn Findings.are_complete(self, keymap: Keymap) -> Bool {
+  has_every_trap(@traps, keymap, @model)
+}
+
 fn check_model(keymap: Keymap, model: Model) -> Findings {
-  claim result.model == model and result.are_true(keymap)
-  claim if result.traps.is_empty() { is_safe(keymap, model) }
+  claim result.model == model and result.are_true(keymap) and result.are_complete(keymap)
+  claim result.traps.is_empty() == is_safe(keymap, model)
 
   found = Exploration.new(keymap, model)
   Findings {

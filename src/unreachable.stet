@@ -23,17 +23,53 @@ pub spec fn is_never_done(keymap: Keymap, model: Model, action: Text) -> Bool {
   }
 }
 
+// The obstacle really stands in this binding's way.
+spec fn Obstacle.is_true(self, keymap: Keymap, model: Model, binding: Binding) -> Bool {
+  match self {
+    :missing_buttons(missing) => missing.size > 0 and every button in missing {
+      binding.press.buttons.has(button) and not model.buttons.has(button)
+    }
+    :mode_unreachable => every mode: Text {
+      if binding.covers(mode) { not can_get(keymap, model, keymap.start, mode) }
+    }
+    :press_taken(winner) => model.can_make(binding.press) and any mode: Text {
+      binding.covers(mode)
+        and can_get(keymap, model, keymap.start, mode)
+        and keymap.fired(mode, binding.press) is some(at)
+        and keymap.entries[at].binding == winner
+    }
+  }
+}
+
+pub spec fn LostAction.is_true(self, keymap: Keymap, model: Model) -> Bool {
+  is_never_done(keymap, model, @action)
+    and @binding.action == @action
+    and any entry in keymap.entries { entry.binding == @binding }
+    and @obstacle.is_true(keymap, model, @binding)
+}
+
+// Each binding of an action that can't be done is in the list.
+pub spec fn has_every_lost_action(list: [LostAction], keymap: Keymap, model: Model) -> Bool {
+  every entry in keymap.entries {
+    if entry.binding.action is some(action) and is_never_done(keymap, model, action) {
+      any lost in list { lost.binding == entry.binding }
+    }
+  }
+}
+
 pub fn find_lost_actions(found: Exploration) -> List<LostAction> {
-  claim every lost in result { is_never_done(found.keymap, found.model, lost.action) }
+  claim every lost in result { lost.is_true(found.keymap, found.model) }
+  claim has_every_lost_action(result, found.keymap, found.model)
 
   possible = possible_actions(found.keymap, found.model, found.reachable_modes())
-  proof searches_are_exact(found)
-  prove every mode: Text, press: Press {
-    if found.model.can_make(press) and found.keymap.fired(mode, press) is some(at) {
-      is_live(found.keymap, found.model, mode, at)
-    }
+  prove every action: Text {
+    possible.has(action) != is_never_done(found.keymap, found.model, action)
   } by {
-    only_live_entries_fire(found.keymap, found.model, mode, press)
+    if possible.has(action) {
+      live_action_is_done(found, action)
+    } else {
+      dead_action_is_never_done(found, possible, action)
+    }
   }
 
   found.keymap.entries.filter_map(entry => {
@@ -41,6 +77,41 @@ pub fn find_lost_actions(found: Exploration) -> List<LostAction> {
     if possible.has(action) { return none }
     LostAction { action, binding: entry.binding, obstacle: obstacle_to(found, entry.binding) }
   })
+}
+
+proof fn live_action_is_done(found: Exploration, action: Text) {
+  require any mode: Text {
+    found.reaches(mode) and is_live_action(found.keymap, found.model, mode, action)
+  }
+
+  claim not is_never_done(found.keymap, found.model, action)
+
+  searches_are_exact(found)
+}
+
+proof fn dead_action_is_never_done(found: Exploration, possible: Set<Text>, action: Text) {
+  require not possible.has(action)
+  require every mode: Text {
+    if found.reaches(mode) { has_actions_of(possible, found.keymap, found.model, mode) }
+  }
+
+  claim is_never_done(found.keymap, found.model, action)
+
+  searches_are_exact(found)
+  prove every mode: Text, press: Press {
+    if found.model.can_make(press) and found.keymap.fired(mode, press) is some(at) {
+      is_live(found.keymap, found.model, mode, at)
+    }
+  } by {
+    only_live_entries_fire(found.keymap, found.model, mode, press)
+  }
+}
+
+// An entry that can fire in this mode has this action.
+spec fn is_live_action(keymap: Keymap, model: Model, mode: Text, action: Text) -> Bool {
+  any at, entry in keymap.entries {
+    is_live(keymap, model, mode, at) and entry.binding.action == action
+  }
 }
 
 // The action of each entry that can fire in this mode is among `actions`.
@@ -54,10 +125,16 @@ spec fn has_actions_of(actions: Set<Text>, keymap: Keymap, model: Model, mode: T
 
 fn possible_actions(keymap: Keymap, model: Model, modes: [Text]) -> Set<Text> {
   claim every mode in modes { has_actions_of(result, keymap, model, mode) }
+  claim every action in result {
+    any mode in modes { is_live_action(keymap, model, mode, action) }
+  }
 
   var actions = Set<Text>()
   for done, mode in modes {
     invariant every earlier in modes[..done] { has_actions_of(actions, keymap, model, earlier) }
+    invariant every action in actions {
+      any named in modes { is_live_action(keymap, model, named, action) }
+    }
 
     live = live_entries(keymap, model, mode)
     actions.extend(live.filter_map(at => keymap.entries[at].binding.action))
@@ -68,6 +145,9 @@ fn possible_actions(keymap: Keymap, model: Model, modes: [Text]) -> Set<Text> {
 
 // Explains a binding that never fires.
 fn obstacle_to(found: Exploration, binding: Binding) -> Obstacle {
+  claim result.is_true(found.keymap, found.model, binding)
+
+  proof searches_are_exact(found)
   missing = binding.press.buttons.filter(button => not found.model.buttons.has(button))
   if not missing.is_empty() { return :missing_buttons(missing) }
 
@@ -80,10 +160,15 @@ fn obstacle_to(found: Exploration, binding: Binding) -> Obstacle {
   :press_taken(found.keymap.entries[winner].binding)
 }
 
+// The list has just those of the declared modes that no presses lead to.
+pub spec fn are_the_lost_modes(list: [Text], keymap: Keymap, model: Model) -> Bool {
+  every mode in list {
+    keymap.modes.has(mode) and not can_get(keymap, model, keymap.start, mode)
+  } and every mode in keymap.modes { list.has(mode) or can_get(keymap, model, keymap.start, mode) }
+}
+
 pub fn find_lost_modes(found: Exploration) -> List<Text> {
-  claim every mode in result {
-    not can_get(found.keymap, found.model, found.keymap.start, mode)
-  }
+  claim are_the_lost_modes(result, found.keymap, found.model)
 
   proof searches_are_exact(found)
   found.keymap.modes.filter(mode => not found.reaches(mode))

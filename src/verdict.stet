@@ -4,8 +4,10 @@ import ./keymap { Keymap }
 import ./masks { Mask, find_masks }
 import ./overrides { Override, are_the_overrides, find_overrides, respects_reserved }
 import ./profiles { Device, Game, Model }
-import ./traps { Route, can_get, find_closed_menu, find_traps, has_every_trap, is_safe, is_trap }
-import ./unreachable { LostAction, find_lost_actions, find_lost_modes, is_never_done }
+import ./traps { Route, find_closed_menu, find_traps, has_every_trap, is_safe, is_trap }
+import ./unreachable {
+  LostAction, are_the_lost_modes, find_lost_actions, find_lost_modes, has_every_lost_action,
+}
 
 pub data Findings {
   model: Model,
@@ -30,9 +32,7 @@ pub fn check_game(device: Device, game: Game) -> Verdict {
       and every model in device.models { is_safe(layered, model) })
   claim result.models.map(findings => findings.model) == device.models
   claim are_the_overrides(result.overrides, device, game)
-  claim every findings in result.models {
-    findings.are_true(layered) and findings.are_complete(layered)
-  }
+  claim every findings in result.models { findings.are_exact(layered) }
 
   keymap = Keymap.new(device, game)
   Verdict {
@@ -42,11 +42,13 @@ pub fn check_game(device: Device, game: Game) -> Verdict {
   }
 }
 
-pub spec fn Findings.are_true(self, keymap: Keymap) -> Bool {
+pub spec fn Findings.are_exact(self, keymap: Keymap) -> Bool {
   every route in @traps { is_trap(keymap, @model, route) }
+    and has_every_trap(@traps, keymap, @model)
     and every mask in @masks { mask.is_true(keymap, @model) }
-    and every mode in @lost_modes { not can_get(keymap, @model, keymap.start, mode) }
-    and every lost in @lost_actions { is_never_done(keymap, @model, lost.action) }
+    and are_the_lost_modes(@lost_modes, keymap, @model)
+    and every lost in @lost_actions { lost.is_true(keymap, @model) }
+    and has_every_lost_action(@lost_actions, keymap, @model)
     and if @closed_menu is some(route) {
       leads(keymap, @model, keymap.start, route.presses, route.mode)
     } else {
@@ -54,12 +56,8 @@ pub spec fn Findings.are_true(self, keymap: Keymap) -> Bool {
     }
 }
 
-pub spec fn Findings.are_complete(self, keymap: Keymap) -> Bool {
-  has_every_trap(@traps, keymap, @model)
-}
-
 fn check_model(keymap: Keymap, model: Model) -> Findings {
-  claim result.model == model and result.are_true(keymap) and result.are_complete(keymap)
+  claim result.model == model and result.are_exact(keymap)
   claim result.traps.is_empty() == is_safe(keymap, model)
 
   found = Exploration.new(keymap, model)

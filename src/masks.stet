@@ -4,31 +4,74 @@ import ./keymap { Entry, Keymap }
 import ./moves { is_live, is_offered, live_entries, only_live_entries_fire }
 import ./presses { Press }
 import ./profiles { Model }
+import ./traps { can_get, searches_are_exact }
 
 // `masked` and `by` are positions in the keymap's entries.
 pub data Mask { mode: Text, masked: Int, by: Int }
 
-// The masked entry's own press fires the other one, and no press at all fires the masked one.
-pub spec fn Mask.is_true(self, keymap: Keymap, model: Model) -> Bool {
-  0 <= @masked < keymap.entries.size
+// A player could try the masked entry in this mode, but its own press fires an earlier one.
+spec fn Mask.is_clash(self, keymap: Keymap, model: Model) -> Bool {
+  0 <= @by < @masked < keymap.entries.size
+    and keymap.entries[@masked].binding.covers(@mode)
+    and model.can_make(keymap.entries[@masked].binding.press)
     and keymap.fired(@mode, keymap.entries[@masked].binding.press) == @by
-    and every press: Press {
-      if model.can_make(press) { keymap.fired(@mode, press) != @masked }
+}
+
+// The two clashes that get no warning: a game's attempt on a reserved combination, which is an
+// error, and the very same press bound again in a higher layer that isn't the reserved one.
+spec fn is_excused(loser: Entry, winner: Entry) -> Bool {
+  match winner.layer {
+    :reserved => loser.layer is :game_mode | :game_everywhere
+    else => winner.layer != loser.layer and winner.binding.press.makes(loser.binding.press)
+  }
+}
+
+spec fn Mask.is_due(self, keymap: Keymap, model: Model) -> Bool {
+  @is_clash(keymap, model) and not is_excused(keymap.entries[@masked], keymap.entries[@by])
+}
+
+// No press at all fires the masked entry.
+spec fn Mask.is_true(self, keymap: Keymap, model: Model) -> Bool {
+  @is_due(keymap, model) and every press: Press {
+    if model.can_make(press) { keymap.fired(@mode, press) != @masked }
+  }
+}
+
+// The list has just the masks that are due in the modes that a player can get to.
+pub spec fn are_the_masks(masks: [Mask], keymap: Keymap, model: Model) -> Bool {
+  every mask in masks {
+    mask.is_true(keymap, model) and can_get(keymap, model, keymap.start, mask.mode)
+  }
+    and every mask: Mask {
+      if mask.is_due(keymap, model) and can_get(keymap, model, keymap.start, mask.mode) {
+        masks.has(mask)
+      }
     }
 }
 
 pub fn find_masks(found: Exploration) -> List<Mask> {
-  claim every mask in result { mask.is_true(found.keymap, found.model) }
+  claim are_the_masks(result, found.keymap, found.model)
 
+  proof searches_are_exact(found)
   found.reachable_modes().flat_map(mode => masks_in(found.keymap, found.model, mode))
 }
 
 fn masks_in(keymap: Keymap, model: Model, mode: Text) -> List<Mask> {
-  claim every mask in result { mask.is_true(keymap, model) }
+  claim every mask in result { mask.is_true(keymap, model) and mask.mode == mode }
+  claim every mask: Mask {
+    if mask.mode == mode and mask.is_due(keymap, model) { result.has(mask) }
+  }
 
   live = live_entries(keymap, model, mode)
   var masks = List<Mask>()
   for masked, entry in keymap.entries {
+    invariant every mask in masks { mask.is_true(keymap, model) and mask.mode == mode }
+    invariant every mask: Mask {
+      if mask.mode == mode and mask.masked < masked and mask.is_due(keymap, model) {
+        masks.has(mask)
+      }
+    }
+
     if not is_offered(entry, model, mode) or live.has(masked) { continue }
     by = keymap.fired(mode, entry.binding.press) else panic("an entry matches its own press")
     prove every press: Press {

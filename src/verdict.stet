@@ -1,7 +1,7 @@
 // Checks one game on every model of a device.
 import ./exploration { Exploration, leads }
 import ./keymap { Keymap }
-import ./masks { Mask, find_masks }
+import ./masks { Mask, are_the_masks, find_masks }
 import ./overrides { Override, are_the_overrides, find_overrides, respects_reserved }
 import ./profiles { Device, Game, Model }
 import ./traps { Route, find_closed_menu, find_traps, has_every_trap, is_safe, is_trap }
@@ -45,7 +45,7 @@ pub fn check_game(device: Device, game: Game) -> Verdict {
 pub spec fn Findings.are_exact(self, keymap: Keymap) -> Bool {
   every route in @traps { is_trap(keymap, @model, route) }
     and has_every_trap(@traps, keymap, @model)
-    and every mask in @masks { mask.is_true(keymap, @model) }
+    and are_the_masks(@masks, keymap, @model)
     and are_the_lost_modes(@lost_modes, keymap, @model)
     and every lost in @lost_actions { lost.is_true(keymap, @model) }
     and has_every_lost_action(@lost_actions, keymap, @model)

@@ -1,7 +1,7 @@
 // Modes that a player can get into, and not get out of to the system menu.
 import ./exploration { Exploration, leads, nothing_is_missed }
 import ./keymap { Keymap }
-import ./moves { switches_from }
+import ./moves { is_live, only_live_entries_fire, switches_from }
 import ./presses { Press }
 import ./profiles { Model }
 
@@ -49,13 +49,35 @@ pub fn find_traps(found: Exploration) -> List<Route> {
     .map(mode => Route { presses: found.route_to(mode), mode })
 }
 
+// A player can get to the system menu, and then no press leaves it.
+spec fn is_menu_closed(keymap: Keymap, model: Model) -> Bool {
+  can_get(keymap, model, keymap.start, keymap.menu) and every press: Press {
+    if model.can_make(press) { keymap.after(keymap.menu, press) == keymap.menu }
+  }
+}
+
+// There's a route just when the menu is closed, and it leads there.
+pub spec fn is_the_closed_menu(finding: Route?, keymap: Keymap, model: Model) -> Bool {
+  route = finding else return not is_menu_closed(keymap, model)
+  is_menu_closed(keymap, model)
+    and route.mode == keymap.menu
+    and leads(keymap, model, keymap.start, route.presses, route.mode)
+}
+
 // Returns the route to the system menu, if a player can get there and then can't leave it.
 pub fn find_closed_menu(found: Exploration) -> Route? {
-  claim if result is some(route) {
-    leads(found.keymap, found.model, found.keymap.start, route.presses, route.mode)
-  }
+  claim is_the_closed_menu(result, found.keymap, found.model)
 
   menu = found.keymap.menu
+  proof searches_are_exact(found)
+  prove every press: Press {
+    if found.model.can_make(press) and found.keymap.fired(menu, press) is some(at) {
+      is_live(found.keymap, found.model, menu, at)
+    }
+  } by {
+    only_live_entries_fire(found.keymap, found.model, menu, press)
+  }
+
   if not found.reaches(menu) { return none }
   if switches_from(found.keymap, found.model, menu).any(switch => switch.to != menu) { return none }
   Route { presses: found.route_to(menu), mode: menu }

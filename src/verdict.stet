@@ -1,10 +1,12 @@
 // Checks one game on every model of a device.
-import ./exploration { Exploration, leads }
+import ./exploration { Exploration }
 import ./keymap { Keymap }
 import ./masks { Mask, are_the_masks, find_masks }
 import ./overrides { Override, are_the_overrides, find_overrides, respects_reserved }
 import ./profiles { Device, Game, Model }
-import ./traps { Route, find_closed_menu, find_traps, has_every_trap, is_safe, is_trap }
+import ./traps {
+  Route, find_closed_menu, find_traps, has_every_trap, is_safe, is_the_closed_menu, is_trap,
+}
 import ./unreachable {
   LostAction, are_the_lost_modes, find_lost_actions, find_lost_modes, has_every_lost_action,
 }
@@ -49,11 +51,7 @@ pub spec fn Findings.are_exact(self, keymap: Keymap) -> Bool {
     and are_the_lost_modes(@lost_modes, keymap, @model)
     and every lost in @lost_actions { lost.is_true(keymap, @model) }
     and has_every_lost_action(@lost_actions, keymap, @model)
-    and if @closed_menu is some(route) {
-      leads(keymap, @model, keymap.start, route.presses, route.mode)
-    } else {
-      true
-    }
+    and is_the_closed_menu(@closed_menu, keymap, @model)
 }
 
 fn check_model(keymap: Keymap, model: Model) -> Findings {

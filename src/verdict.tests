@@ -1,85 +1,40 @@
 // Compares the checker, from the files' text to the report, with a slow player that follows
 // README.md and tries every possible press in every mode.
 import random
+import ./drawn { Drawn, Line, button_names, draw, modes }
 import ./report
 
-type Owner = reserved | game | device
+const combinations: List<List<Int>> = [[0], [1], [2], [0, 1], [0, 2], [1, 2], [0, 1, 2]]
+const press_times: List<Int> = [0, 498, 499, 500, 501, 502]
 
-// Buttons are bits, a time of 0 is a tap, and mode n is named mN. Each line has its own action.
-data Line { owner: Owner, buttons: Int, ms: Int, only_in: Int?, to: Int?, id: Int }
+fn is_among(buttons: [Int], others: [Int]) -> Bool { buttons.all(button => others.has(button)) }
 
-const modes: List<Int> = [0, 1, 2, 3]
-const start = 0
-const menu = 1
-const button_names: List<Text> = ["a", "b", "c"]
-const model_buttons: List<Int> = [0b011, 0b111]
-
-const declarations = """
-  model=small,buttons=a+b
-  model=large,buttons=a+b+c
-  mode=m0,start
-  mode=m1,menu
-  mode=m2
-  mode=m3
-  """
-
-fn random_lines(seed: u64) -> List<Line> {
-  var rng = random.new(seed)
-  count = rng.below(16)
-  List.filled_by(count, id => {
-    owner: Owner = match rng.below(12) {
-      0 => :reserved
-      1..=6 => :game
-      else => :device
-    }
-
-    Line {
-      owner,
-      buttons: 1 + rng.below(7),
-      ms: rng.below(3),
-      only_in: if owner is :reserved or rng.below(4) == 0 { none } else { rng.below(4) },
-      to: if rng.below(4) == 0 { none } else { rng.below(4) },
-      id,
-    }
-  })
+fn Line.answers(self, buttons: [Int], ms: Int) -> Bool {
+  is_among(@buttons, buttons) and (ms == 0) == (@ms == 0) and ms >= @ms
 }
 
-fn Line.written(self) -> Text {
-  names = [0, 1, 2].filter(bit => ((@buttons >> bit) & 1) == 1).map(bit => button_names[bit])
-  var text = if @ms == 0 { "tap={names.join("+")}" } else { "hold={names.join("+")},ms={@ms}" }
-  if @only_in is some(mode) { text += ",in=m{mode}" }
-  if @to is some(mode) { text += ",to=m{mode}" }
-  if @owner is :reserved { text += ",reserved" }
-  "\n{text},do={@id}"
-}
-
-fn Line.answers(self, buttons: Int, ms: Int) -> Bool {
-  (buttons & @buttons) == @buttons and (ms == 0) == (@ms == 0) and ms >= @ms
-}
-
-fn Line.is_in(self, mode: Int) -> Bool { @only_in is none or @only_in == mode }
+fn Line.is_in(self, mode: Int) -> Bool { @only_in.is_empty() or @only_in.has(mode) }
 
 fn Line.layer(self) -> Int {
-  2 * Int(@owner) + if @only_in is none { 1 } else { 0 }
+  2 * Int(@owner) + if @only_in.is_empty() { 1 } else { 0 }
 }
 
-data Player { lines: List<Line>, buttons: Int }
+fn Line.place(self) -> Text {
+  "{if @owner is :game { "game" } else { "device" }}:{@number}"
+}
 
-fn Player.press(self, mode: Int, buttons: Int, ms: Int) -> Line? {
-  @lines
+data Player { files: Drawn, buttons: List<Int> }
+
+fn Player.press(self, mode: Int, buttons: [Int], ms: Int) -> Line? {
+  @files.lines
     .filter(line => line.is_in(mode) and line.answers(buttons, ms))
-    .min_by(line => (line.layer(), line.id))
+    .min_by(line => (line.layer(), line.number))
 }
 
 fn Player.try_everything(self, mode: Int) -> List<Line> {
-  var fired = List<Line>()
-  for buttons in 1..=@buttons {
-    for ms in 0..=3 {
-      if @press(mode, buttons, ms) is some(line) { fired.push(line) }
-    }
-  }
-
-  fired
+  combinations
+    .filter(buttons => is_among(buttons, @buttons))
+    .flat_map(buttons => press_times.filter_map(ms => @press(mode, buttons, ms)))
 }
 
 // The modes that at most this many presses lead to.
@@ -95,47 +50,56 @@ fn Player.wander(self, from: Int, presses: Int = 4) -> List<Int> {
 
 // Follows a report's line of directions, and returns the mode that they lead to.
 fn Player.obey(self, directions: Str) -> Int {
-  if directions == "the player starts there" { return start }
+  if directions == "the player starts there" { return @files.start }
   steps = directions.trim_prefix("to get there: ").split_text(", ").list()
-  var mode = start
+  var mode = @files.start
   for step in steps {
     words = step.words().list()
-    buttons = words[1].split('+').list().sum(name => 1 << Int(name[0] - 'a'))
-    expect (buttons & @buttons) == buttons
+    buttons = words[1].split('+').map(name => button_names.find(name) else panic("a bad button"))
+    expect is_among(buttons, @buttons)
     time = if words[0] == "tap" { "0" } else { words[2].trim_suffix("ms") }
     mode = @press(mode, buttons, time.to_int() else panic("a bad time"))?.to else mode
   }
 
-  expect not @wander(start, steps.size - 1).has(mode)  // There's no shorter way.
+  expect not @wander(@files.start, steps.size - 1).has(mode)  // There's no shorter way.
   mode
 }
 
 fn Player.masks(self, mode: Int) -> List<Text> {
   fired = @try_everything(mode)
-  @lines.filter_map(line => {
-    if not line.is_in(mode) or line.buttons > @buttons or fired.has(line) { return none }
+  @files.lines.filter_map(line => {
+    if not line.is_in(mode) or not is_among(line.buttons, @buttons) or fired.has(line) {
+      return none
+    }
+
     winner = try @press(mode, line.buttons, line.ms)
-    is_same_press = winner.buttons == line.buttons and winner.ms == line.ms
+    is_same_press = winner.buttons.sorted() == line.buttons.sorted() and winner.ms == line.ms
     is_replaced = is_same_press and winner.layer() < line.layer()
     is_quiet = if winner.owner is :reserved { line.owner is :game } else { is_replaced }
-    if is_quiet { none } else { "m{mode} {line.id} {winner.id}" }
+    if is_quiet { none } else { "m{mode} {line.place()} {winner.place()}" }
   })
 }
 
 // Returns whether the player can be trapped.
 fn Player.compare(self, verdict: Verdict, findings: Findings) -> Bool {
-  reached = @wander(start)
+  menu = @files.menu
+  reached = @wander(@files.start)
   traps = reached.filter(mode => not @wander(mode).has(menu))
   expect findings.traps.map(route => route.mode).sorted() == traps.map(mode => "m{mode}")
   expect findings.lost_modes == modes.filter(mode => not reached.has(mode)).map(mode => "m{mode}")
   expect (findings.closed_menu is not none) == (reached.has(menu) and @wander(menu) == [menu])
 
-  fired = reached.flat_map(mode => @try_everything(mode))
-  expect findings.lost_actions.map(lost => lost.action).sorted()
-    == @lines.filter(line => not fired.has(line)).map(line => "{line.id}").sorted()
+  done = reached.flat_map(mode => @try_everything(mode)).filter_map(line => line.action)
+  expect findings.lost_actions.map(lost => "{lost.action} {lost.binding.place.describe()}").sorted()
+    == @files.lines
+      .filter_map(line => {
+        action = try line.action
+        if done.has(action) { none } else { "act{action} {line.place()}" }
+      })
+      .sorted()
 
-  ids = verdict.keymap.entries.filter_map(entry => entry.binding.action)
-  expect findings.masks.map(mask => "{mask.mode} {ids[mask.masked]} {ids[mask.by]}").sorted()
+  places = verdict.keymap.entries.map(entry => entry.binding.place.describe())
+  expect findings.masks.map(mask => "{mask.mode} {places[mask.masked]} {places[mask.by]}").sorted()
     == reached.flat_map(mode => @masks(mode)).sorted()
 
   text = report.describe("game", Verdict { ..verdict, models: [findings] })
@@ -149,19 +113,18 @@ fn Player.compare(self, verdict: Verdict, findings: Findings) -> Bool {
 }
 
 test "the checker agrees with a player who tries everything" (seed: u64) {
-  lines = random_lines(seed)
-  defaults = lines.filter(line => line.owner is not :game).map(line => line.written()).join("")
-  profile = lines.filter(line => line.owner is :game).map(line => line.written()).join("")
-  device = Device.parse("device", declarations + defaults)
-  verdict = check_game(device, Game.parse("game", profile, device))
+  var rng = random.new(seed)
+  files = draw(edit rng)
+  device = Device.parse("device", files.device.text())
+  verdict = check_game(device, Game.parse("game", files.game.text(), device))
 
-  var should_pass = not lines.any(own => {
+  var should_pass = not files.lines.any(own => {
     own.owner is :game
-      and lines.any(other => other.owner is :reserved and other.answers(own.buttons, own.ms))
+      and files.lines.any(other => other.owner is :reserved and other.answers(own.buttons, own.ms))
   })
 
-  for at, buttons in model_buttons {
-    player = Player { lines, buttons }
+  for at, buttons in files.models {
+    player = Player { files, buttons }
     if player.compare(verdict, verdict.models[at]) { should_pass = false }
   }
 

@@ -1,0 +1,130 @@
+// Draws a valid device file and a game's profile for it, along with what they mean.
+import random { Rng }
+
+pub type Owner = reserved | game | device
+
+// One binding. Buttons are positions in `button_names`, a time of 0 is a tap, and mode n is named
+// mN.
+pub data Line {
+  owner: Owner,
+  number: Int,  // In its own file.
+  buttons: List<Int>,
+  ms: Int,
+  only_in: List<Int>,  // Empty if it has no "in".
+  to: Int?,
+  action: Int?,
+}
+
+// A line of a file, which may have no options. Its end may have a comma, spaces and a comment.
+pub data Row { indent: Text, options: List<Text>, end: Text }
+
+pub data File { name: Text, line_break: Text, rows: List<Row> = [] }
+
+pub data Drawn {
+  device: File,
+  game: File,
+  models: List<List<Int>>,  // The buttons of model0, model1 and so on.
+  start: Int,
+  menu: Int,
+  lines: List<Line>,
+}
+
+pub const modes: List<Int> = [0, 1, 2, 3]
+pub const button_names: List<Text> = ["a", "b", "c"]
+const all_buttons: List<Int> = [0, 1, 2]
+
+// A tap, and holds on either side of the default, which is 500.
+const times: List<Int> = [0, 0, 499, 500, 501]
+
+pub fn File.text(self) -> Text {
+  @rows.map(row => "{row.indent}{row.options.join(",")}{row.end}").join(@line_break)
+}
+
+pub fn joined(buttons: [Int]) -> Text { buttons.map(button => button_names[button]).join("+") }
+
+pub fn one_of<T: Copy>(edit rng: Rng, choices: [T]) -> T { choices[rng.below(choices.size)] }
+
+// At least one, in any order.
+fn some_of(edit rng: Rng, choices: [Int]) -> List<Int> {
+  count = 1 + min(rng.below(choices.size), rng.below(choices.size))
+  var shuffled = copy choices
+  rng.shuffle(edit shuffled)
+  shuffled.truncate(count)
+  shuffled
+}
+
+pub fn draw(edit rng: Rng) -> Drawn {
+  var device = File { name: "device", line_break: one_of(edit rng, ["\n", "\r\n"]) }
+  var game = File { name: "game", line_break: one_of(edit rng, ["\n", "\r\n"]) }
+
+  var models = List.filled_by(1 + rng.below(2), _ => some_of(edit rng, all_buttons))
+  models.insert(rng.below(models.size + 1), all_buttons)
+  for at, buttons in models {
+    device.add(edit rng, ["model=model{at}", "buttons={joined(buttons)}"])
+  }
+
+  // The device declares the first modes, and the game declares the rest.
+  device_modes = modes[..1 + rng.below(modes.size)]
+  device_start = one_of(edit rng, device_modes)
+  menu = one_of(edit rng, device_modes)
+  game_start: Int? = if rng.below(2) == 0 { one_of(edit rng, modes) } else { none }
+  for mode in modes {
+    if device_modes.has(mode) { device.declare(edit rng, mode, device_start, menu) }
+    if not device_modes.has(mode) or game_start == mode {
+      game.declare(edit rng, mode, game_start, none)
+    }
+  }
+
+  lines = List.filled_by(rng.below(16), _ => match rng.below(12) {
+    0 => device.bind(edit rng, :reserved, device_modes)
+    1..=6 => game.bind(edit rng, :game, modes)
+    else => device.bind(edit rng, :device, device_modes)
+  })
+
+  Drawn { device, game, models, start: game_start else device_start, menu, lines }
+}
+
+fn File.add(edit self, edit rng: Rng, take options: List<Text>) {
+  if rng.below(8) == 0 {
+    @rows.push(Row { indent: "", options: [], end: one_of(edit rng, ["", "# tap=a,turbo"]) })
+  }
+
+  rng.shuffle(edit options)
+  indent = one_of(edit rng, ["", "", "  ", "\t"])
+  @rows.push(Row { indent, options, end: one_of(edit rng, ["", "", ",", " ", "  # to=,ms"]) })
+}
+
+fn File.declare(edit self, edit rng: Rng, mode: Int, start: Int?, menu: Int?) {
+  var options: List<Text> = ["mode=m{mode}"]
+  if start == mode { options.push("start") }
+  if menu == mode { options.push("menu") }
+  @add(edit rng, options)
+}
+
+fn File.bind(edit self, edit rng: Rng, owner: Owner, known_modes: [Int]) -> Line {
+  buttons = some_of(edit rng, all_buttons)
+  ms = one_of(edit rng, times)
+  var options: List<Text> = ["{if ms == 0 { "tap" } else { "hold" }}={joined(buttons)}"]
+  if ms != 0 and (ms != 500 or rng.below(3) == 0) { options.push("ms={ms}") }
+  if owner is :reserved { options.push("reserved") }
+
+  only_in = if owner is :reserved or rng.below(4) == 0 {
+    []
+  } else {
+    some_of(edit rng, known_modes)
+  }
+
+  if not only_in.is_empty() {
+    options.push("in={only_in.map(mode => "m{mode}").join("+")}")
+  }
+
+  to: Int? = if rng.below(4) == 0 { none } else { one_of(edit rng, known_modes) }
+  if to is some(mode) { options.push("to=m{mode}") }
+
+  // There are few enough actions that lines often share one.
+  action: Int? = if to is not none and rng.below(4) == 0 { none } else { rng.below(10) }
+  if action is some(number) { options.push("do=act{number}") }
+
+  @add(edit rng, options)
+  Line { owner, number: @rows.size, buttons, ms, only_in, to, action }
+}

@@ -30,6 +30,7 @@ SPEC.md gives no file format, and doesn't say how the device reads a press. Thes
 - Binding the very same press in a higher layer replaces the lower binding, with no warning that it's masked, unless the higher one is reserved.
 - Masks are reported only in reachable modes, on models that have the masked binding's buttons.
 - An action is unreachable on a model if none of its bindings can fire there. Each of them gets a line, even a default that the game replaced.
+- That line's reason is the first that applies: missing buttons, no reachable mode, or the binding that takes its press. That's the one in the first reachable mode of its `in`, or else in the start mode.
 - Every trapped mode is reported, nearest first, with the fewest presses from the start.
 - Names have ASCII letters, digits, `_` and `-`, and case matters. Files are UTF-8, with LF or CR LF.
 - A device needs a model, one `start` and one `menu`. A button has to be on some model, and a mode has to be declared, anywhere in the game's file or the device's.

@@ -1,7 +1,7 @@
 // Compares the checker, from the files' text to the report, with a slow player that follows
 // README.md and tries every possible press in every mode.
 import random
-import ./drawn { Drawn, Line, button_names, draw, modes }
+import ./drawn { Drawn, Line, button_names, draw, joined, modes }
 import ./report
 
 const combinations: List<List<Int>> = [[0], [1], [2], [0, 1], [0, 2], [1, 2], [0, 1, 2]]
@@ -19,8 +19,9 @@ fn Line.layer(self) -> Int {
   2 * Int(@owner) + if @only_in.is_empty() { 1 } else { 0 }
 }
 
-fn Line.place(self) -> Text {
-  "{if @owner is :game { "game" } else { "device" }}:{@number}"
+fn Line.shown(self) -> Text {
+  press = if @ms == 0 { "tap {joined(@buttons)}" } else { "hold {joined(@buttons)} {@ms}ms" }
+  "{press} ({if @owner is :game { "game" } else { "device" }}:{@number})"
 }
 
 data Player { files: Drawn, buttons: List<Int> }
@@ -65,6 +66,7 @@ fn Player.obey(self, directions: Str) -> Int {
   mode
 }
 
+// Returns a warning for each line that's masked in this mode.
 fn Player.masks(self, mode: Int) -> List<Text> {
   fired = @try_everything(mode)
   @files.lines.filter_map(line => {
@@ -76,57 +78,125 @@ fn Player.masks(self, mode: Int) -> List<Text> {
     is_same_press = winner.buttons.sorted() == line.buttons.sorted() and winner.ms == line.ms
     is_replaced = is_same_press and winner.layer() < line.layer()
     is_quiet = if winner.owner is :reserved { line.owner is :game } else { is_replaced }
-    if is_quiet { none } else { "m{mode} {line.place()} {winner.place()}" }
+    if is_quiet { return none }
+    "warning: {line.shown()} is masked by {winner.shown()} in m{mode}"
   })
 }
 
-// Returns whether the player can be trapped.
-fn Player.compare(self, verdict: Verdict, findings: Findings) -> Bool {
+// Why a line never fires.
+fn Player.reason(self, line: Line, reached: [Int]) -> Text {
+  missing = line.buttons.filter(button => not @buttons.has(button))
+  if not missing.is_empty() { return "needs {joined(missing)}, which this model lacks" }
+  if not reached.any(mode => line.is_in(mode)) { return "is in no reachable mode" }
+
+  mode = line.only_in.first_where(named => reached.has(named)) else @files.start
+  winner = @press(mode, line.buttons, line.ms) else panic("a line answers its own press")
+  "loses to {winner.shown()}"
+}
+
+// The errors and warnings that this model should get, in any order.
+fn Player.findings(self) -> List<Text> {
   menu = @files.menu
   reached = @wander(@files.start)
-  traps = reached.filter(mode => not @wander(mode).has(menu))
-  expect findings.traps.map(route => route.mode).sorted() == traps.map(mode => "m{mode}")
-  expect findings.lost_modes == modes.filter(mode => not reached.has(mode)).map(mode => "m{mode}")
-  expect (findings.closed_menu is not none) == (reached.has(menu) and @wander(menu) == [menu])
-
-  done = reached.flat_map(mode => @try_everything(mode)).filter_map(line => line.action)
-  expect findings.lost_actions.map(lost => "{lost.action} {lost.binding.place.describe()}").sorted()
-    == @files.lines
-      .filter_map(line => {
-        action = try line.action
-        if done.has(action) { none } else { "act{action} {line.place()}" }
-      })
-      .sorted()
-
-  places = verdict.keymap.entries.map(entry => entry.binding.place.describe())
-  expect findings.masks.map(mask => "{mask.mode} {places[mask.masked]} {places[mask.by]}").sorted()
-    == reached.flat_map(mode => @masks(mode)).sorted()
-
-  text = report.describe("game", Verdict { ..verdict, models: [findings] })
-  printed = text.lines()
-  for at, line in printed {
-    if not line.contains("is a trap") and not line.contains("can't be left") { continue }
-    expect line.contains("mode m{@obey(printed[at + 1].trim())}")
+  var findings = reached.flat_map(mode => @masks(mode))
+  for mode in modes {
+    if not reached.has(mode) {
+      findings.push("warning: mode m{mode} is unreachable")
+    } else if not @wander(mode).has(menu) {
+      findings.push("error: mode m{mode} is a trap, with no way to the system menu")
+    } else if mode == menu and @wander(menu) == [menu] {
+      findings.push("warning: mode m{mode}, the system menu, can't be left")
+    }
   }
 
-  not traps.is_empty()
+  done = reached.flat_map(mode => @try_everything(mode)).filter_map(line => line.action)
+  for line in @files.lines {
+    if line.action is some(action) and not done.has(action) {
+      findings.push(
+        "warning: action act{action} is unreachable: {line.shown()} {@reason(line, reached)}"
+      )
+    }
+  }
+
+  findings
+}
+
+// Reads one model's part of a report, and follows its directions. Returns its errors and warnings,
+// with one for each mode of a mask.
+fn Player.read(self, printed: [Text]) -> List<Text> {
+  var findings = List<Text>(), trap_distances = List<Int>()
+  for at, line in printed {
+    if line.contains("is a trap") or line.contains("can't be left") {
+      directions = printed[at + 1]
+      expect line.replace(",", "").contains("mode m{@obey(directions)} ")
+      if line.contains("is a trap") {
+        trap_distances.push(directions.count("tap ") + directions.count("hold "))
+      }
+    }
+
+    if line.contains("is masked by") and line.cut_text(" in ") is (warning, some(names)) {
+      for name in names.split_text(", ") { findings.push("{warning} in {name}") }
+    } else if not line.starts_with("to get there: ") and line != "the player starts there" {
+      findings.push(line)
+    }
+  }
+
+  expect trap_distances.is_sorted()
+  findings
+}
+
+fn override_errors(lines: [Line]) -> List<Text> {
+  lines.filter(line => line.owner is :game).filter_map(own => {
+    reserved = try lines.first_where(
+      other => other.owner is :reserved and other.answers(own.buttons, own.ms)
+    )
+    "error: {own.shown()} can't override the reserved {reserved.shown()}"
+  })
+}
+
+fn report_on(files: Drawn) -> Text {
+  device = Device.parse("device", files.device.text())
+  report.describe("game", check_game(device, Game.parse("game", files.game.text(), device)))
 }
 
 test "the checker agrees with a player who tries everything" (seed: u64) {
   var rng = random.new(seed)
   files = draw(edit rng)
-  device = Device.parse("device", files.device.text())
-  verdict = check_game(device, Game.parse("game", files.game.text(), device))
+  parts = report_on(files)
+    .split_text("\n  model ")
+    .map(part => part.lines().map(line => Text(line.trim())))
+  expect parts.size == 1 + files.models.size
 
-  var should_pass = not files.lines.any(own => {
-    own.owner is :game
-      and files.lines.any(other => other.owner is :reserved and other.answers(own.buttons, own.ms))
-  })
-
+  errors = override_errors(files.lines)
+  var should_pass = errors.is_empty()
   for at, buttons in files.models {
     player = Player { files, buttons }
-    if player.compare(verdict, verdict.models[at]) { should_pass = false }
+    findings = player.findings()
+    printed = parts[1 + at]
+    expect printed[0] == "model{at}:{if findings.is_empty() { " ok" } else { "" }}"
+    expect player.read(printed[1..]).sorted() == findings.sorted()
+    if findings.any(finding => finding.starts_with("error")) { should_pass = false }
   }
 
-  expect verdict.passes() == should_pass
+  expect parts[0] == [if should_pass { "game: PASS" } else { "game: FAIL" }] + errors
+}
+
+// Otherwise the test above could go on passing after the drawn files had stopped trying something.
+test "the drawn files get every kind of verdict and finding" {
+  var rng = random.new(1)
+  reports = List.filled_by(100, _ => report_on(draw(edit rng)))
+  words = each(
+    "PASS",
+    "FAIL",
+    "can't override",
+    "starts there",
+    ", hold",
+    "can't be left",
+    "is masked by",
+    "is unreachable\n",
+    "lacks",
+    "no reachable mode",
+    "loses to",
+  )
+  expect reports.count(text => text.contains(words)) >= 3
 }

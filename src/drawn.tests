@@ -86,7 +86,7 @@ pub fn draw(edit rng: Rng) -> Drawn {
 
 fn File.add(edit self, edit rng: Rng, take options: List<Text>) {
   if rng.below(8) == 0 {
-    @rows.push(Row { indent: "", options: [], end: one_of(edit rng, ["", "# tap=a,turbo"]) })
+    @rows.push(Row { indent: "", options: [], end: one_of(edit rng, ["", " # tap=a,turbo"]) })
   }
 
   rng.shuffle(edit options)
@@ -127,4 +127,43 @@ fn File.bind(edit self, edit rng: Rng, owner: Owner, known_modes: [Int]) -> Line
 
   @add(edit rng, options)
   Line { owner, number: @rows.size, buttons, ms, only_in, to, action }
+}
+
+pub type Damage = unknown_key_added | key_misspelled | bare_key_added | value_removed
+
+// From README.md, and not from the parser's own table.
+const keys_with_values: List<Text> = [
+  "model", "buttons", "mode", "tap", "hold", "ms", "in", "do", "to",
+]
+
+// Spoils one line of the file, at any of its options, and returns the message that this should get.
+// Returns none if there's no place for this damage, as in an empty profile.
+pub fn File.spoil(edit self, edit rng: Rng, damage: Damage) -> Text? {
+  is_added = damage is :unknown_key_added | :bare_key_added
+  var places = List<(Int, Int)>()
+  for index, row in @rows {
+    for at, option in row.options {
+      if damage is not :value_removed or option.has('=') { places.push((index, at)) }
+    }
+
+    // An option can also go after the last one, or on a line that has none.
+    if is_added { places.push((index, row.options.size)) }
+  }
+
+  (index, at) = try rng.choice(places)
+  edit options = @rows[index].options
+  if is_added {
+    options.insert(at, "{one_of(edit rng, keys_with_values)}{one_of(edit rng, ["", "=", "=a"])}")
+  }
+
+  key = Text(options[at].cut('=').0)
+  if damage is :bare_key_added | :value_removed {
+    options[at] = "{key}{one_of(edit rng, ["", "="])}"
+    return "{@name}:{index + 1}: \"{key}\" needs a value"
+  }
+
+  near_misses: List<Text> = [key[..1], key[1..], "{key}s", "_{key}", key.upper_ascii(), "turbo"]
+  wrong = one_of(edit rng, near_misses)
+  options[at] = "{wrong}{options[at][key.size..]}"
+  "{@name}:{index + 1}: unknown key \"{wrong}\""
 }

@@ -1,5 +1,7 @@
 // These tests run the real main on a simulated machine.
+import random
 import server/scenarios { CommandResult, run_command, write_file }
+import ./drawn { Damage, draw }
 import ./samples { device_text }
 
 const racer = """
@@ -64,6 +66,27 @@ test "a bad game is refused, and the rest are still checked" with scenarios {
       exit_code: 2,
       stdout: racer_report,
       stderr: "typo:1: unknown key \"too\"\ntypo:2: \"tap\" needs a value\n",
+    }
+  })
+}
+
+test "an unknown key or a missing value, anywhere in a valid file, gets no verdict" (seed: u64)
+    with scenarios {
+  var rng = random.new(seed)
+  valid = draw(edit rng)
+  with_tool(() => {
+    write_file("device", valid.device.text())
+    write_file("game", valid.game.text())
+    expect run_command("device game").stdout.starts_with("game: ")
+
+    for damage in Damage.all {
+      for file in [valid.device, valid.game] {
+        var spoiled = copy file
+        message = spoiled.spoil(edit rng, damage) else continue
+        write_file(file.name, spoiled.text())
+        expect run_command("device game") == CommandResult { exit_code: 2, stderr: "{message}\n" }
+        write_file(file.name, file.text())
+      }
     }
   })
 }

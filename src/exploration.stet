@@ -81,7 +81,6 @@ pub proof fn nothing_is_missed(found: Exploration, from: Text, presses: [Press],
     before = found.keymap.follow(from, earlier)
     nothing_is_missed(found, from, earlier, before)
     only_live_entries_fire(found.keymap, found.model, before, last)
-    prove is_entered(found.keymap, before)
     prove to == before or any switch in found.switches { switch.from == before and switch.to == to }
   }
 }

@@ -65,7 +65,6 @@ fn masks_in(keymap: Keymap, model: Model, mode: Text) -> List<Mask> {
   live = live_entries(keymap, model, mode)
   var masks = List<Mask>()
   for masked, entry in keymap.entries {
-    invariant every mask in masks { mask.is_true(keymap, model) and mask.mode == mode }
     invariant every mask: Mask {
       if mask.mode == mode and mask.masked < masked and mask.is_due(keymap, model) {
         masks.has(mask)

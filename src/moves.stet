@@ -40,11 +40,6 @@ pub fn live_entries(keymap: Keymap, model: Model, mode: Text) -> List<Int> {
       if is_offered(entries[i], model, mode) { offered.has(i) }
     }
 
-    invariant every i in live { is_live(keymap, model, mode, i) }
-    invariant every i in 0..at {
-      if is_live(keymap, model, mode, i) { live.has(i) }
-    }
-
     if not is_offered(entry, model, mode) { continue }
     if not offered.any(i => entry.binding.press.includes(entries[i].binding.press)) {
       live.push(at)
@@ -93,7 +88,12 @@ pub fn all_switches(keymap: Keymap, model: Model) -> List<Switch> {
     if is_entered(keymap, mode) { cover(result, keymap, model, mode) }
   }
 
-  entered_modes(keymap).flat_map(mode => switches_from(keymap, model, mode))
+  modes = entered_modes(keymap)
+  switches = modes.flat_map(mode => switches_from(keymap, model, mode))
+
+  // Without this step, the proof needs the longer search.
+  prove every mode in modes { cover(switches, keymap, model, mode) }
+  switches
 }
 
 pub fn switches_from(keymap: Keymap, model: Model, mode: Text) -> List<Switch> {

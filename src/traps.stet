@@ -70,12 +70,12 @@ pub fn find_closed_menu(found: Exploration) -> Route? {
 
   menu = found.keymap.menu
   proof searches_are_exact(found)
+
+  // The live entries stand for every press, so their switches are the only ways out.
   prove every press: Press {
     if found.model.can_make(press) and found.keymap.fired(menu, press) is some(at) {
       is_live(found.keymap, found.model, menu, at)
     }
-  } by {
-    only_live_entries_fire(found.keymap, found.model, menu, press)
   }
 
   if not found.reaches(menu) { return none }

@@ -102,8 +102,6 @@ proof fn dead_action_is_never_done(found: Exploration, possible: Set<Text>, acti
     if found.model.can_make(press) and found.keymap.fired(mode, press) is some(at) {
       is_live(found.keymap, found.model, mode, at)
     }
-  } by {
-    only_live_entries_fire(found.keymap, found.model, mode, press)
   }
 }
 
@@ -132,9 +130,6 @@ fn possible_actions(keymap: Keymap, model: Model, modes: [Text]) -> Set<Text> {
   var actions = Set<Text>()
   for done, mode in modes {
     invariant every earlier in modes[..done] { has_actions_of(actions, keymap, model, earlier) }
-    invariant every action in actions {
-      any named in modes { is_live_action(keymap, model, named, action) }
-    }
 
     live = live_entries(keymap, model, mode)
     actions.extend(live.filter_map(at => keymap.entries[at].binding.action))

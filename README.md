@@ -55,24 +55,34 @@ So write `tap=l1+a` above `tap=a`, and a long hold above a short one.
 These hold for every device and game as they were read, and for any presses that a model can make,
 whether or not a file mentions them.
 
-- If a profile passes, then on every model the system menu can be reached from every reachable mode,
-  and the game binds no reserved combination.
+- A press fires the first binding that matches it, in the order above. No binding from either file is
+  dropped or added.
 - A press that makes a reserved combination fires the first reserved binding that it matches, in any
   game and mode. That may not be the one you meant: a reserved `tap=home` masks a reserved
   `tap=home+a` below it.
+- A profile passes exactly when the game binds no reserved combination and, on every model, the
+  system menu can be reached from every reachable mode.
+- A verdict has findings for each of the device's models, in order, and for no others.
+- Each attempt to bind a reserved combination is listed, with the reserved binding that its press
+  fires, and nothing else is listed as one.
 - Each sequence of presses in a verdict can be made on its model, and leads exactly to the mode that it names.
-- No presses lead from a reported trap to the system menu.
-- A binding that's reported as masked never fires in that mode. No presses get to an action or a
-  mode that's reported as unreachable.
+- A verdict lists just the modes that are traps, just the modes and actions that no presses get to,
+  and the menu just when a player can get there and no press leaves it. The reason that it gives for
+  an unreachable action is true.
+- A binding that's listed as masked never fires in that mode, and its press fires the binding that's
+  named. Every such binding that a player could try is listed, unless it's a game's attempt on a
+  reserved combination, or a higher layer that isn't the reserved one binds the very same press.
+
+The proofs start from what the parser returns, and stop at the verdict, before it's put into words.
+They're about the rules in "What a press does", and can't show that the firmware follows those.
 
 ## What's only tested
-- Reading the files, including the C code, and refusing unknown keys and missing values.
-- That matching, and the order of the layers below the reserved one, are as described above. The
-  proofs take src/keymap.stet as the definition of what a press does, and `Model.can_make` as that
-  of which presses a model allows.
-- That every trap and warning is listed, that the sequences are the shortest, the reasons given for
-  unreachable actions, and the warning about a menu that can't be left.
-- The report's wording, the exit codes, and that a check finishes. 1,000 modes with 10,000 bindings
-  take well under a second.
+- Reading the files, including the C code, and refusing unknown keys and missing values. Random valid
+  files are spoiled at random places, and each has to be refused with the right message.
+- That the printed report says what the verdict does, and the exit codes.
+- That the sequences are the shortest, that traps come nearest first, that nothing is listed twice,
+  and which reason an unreachable action gets if several are true.
+- That a check finishes, and doesn't panic. 1,000 modes with 10,000 bindings take well under a second.
 
-Most of these are compared, on random profiles, with a slow player that tries every press.
+On random files, the printed errors and warnings are compared with those of a slow player that tries
+every press, and that follows the report's directions.

@@ -71,7 +71,7 @@ whether or not a file mentions them.
   an unreachable action is true.
 - A binding that's listed as masked never fires in that mode, and its press fires the binding that's
   named. Every such binding that a player could try is listed, unless it's a game's attempt on a
-  reserved combination, or a higher layer that isn't the reserved one binds the very same press.
+  reserved combination, or it loses to the very same press in a higher layer that isn't reserved.
 
 The proofs start from what the parser returns, and stop at the verdict, before it's put into words.
 They're about the rules in "What a press does", and can't show that the firmware follows those.

@@ -91,6 +91,22 @@ test "an unknown key or a missing value, anywhere in a valid file, gets no verdi
   })
 }
 
+test "a profile that a comment would swallow gets no verdict" with scenarios {
+  (text, code) = each(
+    ("# Racing\n{racer}".replace("\n", "\u{2028}"), "U+2028"),
+    ("# Racing\u{85}tap=a,turbo", "U+0085"),
+    ("# Rac" + "\0".repeat(racer.size), "U+0000"),
+  )
+
+  with_tool(() => {
+    write_file("game", text)
+    expect run_command("device game") == CommandResult {
+      exit_code: 2,
+      stderr: "game:1: the comment has a control character or a line break, {code}\n",
+    }
+  })
+}
+
 test "nothing is checked against a bad device" with scenarios {
   with_tool(() => {
     expect run_command("empty racer")

@@ -1,3 +1,4 @@
+import unicode
 import ./samples { device, device_text, game, press }
 
 fn game_errors(lines: [Text]) -> List<Text> {
@@ -31,6 +32,21 @@ test "comments, blank lines, CR LF and a byte-order mark are skipped" {
 test "a comment can't hide options by accident" {
   expect game_errors(["# Racing\rtap=a,turbo\r"]) == ["game:1: lines have to end with LF or CR LF"]
   expect game_errors(["tap=a,do=note_c#,turbo"]) == [`game:1: unknown key "turbo"`]
+}
+
+test "a comment may have any character that's text within one line, and no other" {
+  sample = device()
+  for code in 0..=0x10ffff {
+    character = Char.of(u32(code)) else continue
+    is_text = character == '\t'
+      or unicode.category(character) is not :control | :line_separator | :paragraph_separator
+    text = "# Racing{character}turbo"
+    if is_text {
+      expect Game.parse("game", text, sample) == Game {}
+    } else {
+      expect Game.parse("game", text, sample) fails _
+    }
+  }
 }
 
 test "every bad line is reported" {

@@ -33,6 +33,7 @@ SPEC.md gives no file format, and doesn't say how the device reads a press. Thes
 - That line's reason is the first that applies: missing buttons, no reachable mode, or the binding that takes its press. That's the one in the first reachable mode of its `in`, or else in the start mode.
 - Every trapped mode is reported, nearest first, with the fewest presses from the start.
 - Names have ASCII letters, digits, `_` and `-`, and case matters. Files are UTF-8, with LF or CR LF.
+- A comment may have any text, but no other kind of line break, and no control character but a tab.
 - A device needs a model, one `start` and one `menu`. A button has to be on some model, and a mode has to be declared, anywhere in the game's file or the device's.
 - A key, a name in a list, a model or a mode that's given twice is refused, but a game may name one of the device's modes again to `start` there.
 - A flag with a value, and an empty option, are refused. A comma at the end of a line is ignored, as getsubopt does.

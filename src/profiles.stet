@@ -75,18 +75,30 @@ fn Draft.read(edit self, file: Str, text: Str) {
   if not messages.is_empty() { fail Invalid { messages } }
 }
 
-// A comment mustn't hide options by accident. So "#" inside a word starts none, and a file whose
-// lines end in a bare CR, which would read as one long comment, is refused.
+// A comment mustn't hide options by accident. So "#" inside a word starts none, and a file that
+// would read as one long comment, for its odd line endings or because it's damaged, is refused.
 fn without_comment(line: Str) -> Str {
   if line.trim().has('\r') {
     fail Mistake { message: "lines have to end with LF or CR LF" }
   }
 
   for at, byte in line.bytes {
-    if byte == '#' and (at == 0 or line[at - 1].is_space()) { return line[..at] }
+    if byte == '#' and (at == 0 or line[at - 1].is_space()) {
+      check_comment(line[at..].trim())
+      return line[..at]
+    }
   }
 
   line
+}
+
+fn check_comment(comment: Str) {
+  for c in comment.chars {
+    if c != '\t' and c is '\0'..='\u{1f}' | '\u{7f}'..='\u{9f}' | '\u{2028}' | '\u{2029}' {
+      code = Int(c).hex(4).upper_ascii()
+      fail Mistake { message: "the comment has a control character or a line break, U+{code}" }
+    }
+  }
 }
 
 fn Draft.add(edit self, line: Str, place: Place) {

@@ -10,9 +10,9 @@ mode=system,menu,start
 tap=home,to=system
 END
 
-# Writes a chain of modes, and bindings that apply in all of them.
+# Writes a chain of modes, and bindings with the given scope and kind of press.
 write_game() {
-  awk -v modes="$modes" -v bindings="$bindings" '
+  awk -v modes="$modes" -v bindings="$bindings" -v scope="$1" -v presses="$2" '
     # The buttons are the bits of n, so no combination is part of one with a smaller number.
     function combination(n,  bit, names) {
       for (bit = 0; n > 0; bit++) {
@@ -26,12 +26,25 @@ write_game() {
       print "in=system,tap=next,to=m0"
       for (m = 0; m < modes; m++) print "mode=m" m "\nin=m" m ",tap=next,to=m" (m + 1) % modes
       for (n = bindings; n > 0; n--) {
-        line = "tap=" combination(n)
+        if (presses == "combinations") line = "tap=" combination(n)
+        if (presses == "holds") line = "hold=b0,ms=" n
+        if (presses == "pairs") line = "tap=" combination(int((n + 1) / 2))
+        if (presses == "same") line = "tap=b0"
+        if (scope == "one_mode" || (scope == "mixed" && n % 2)) line = line ",in=m" n % modes
         print line ",do=action" n
       }
     }' > game
 }
 
-write_game
-timeout 20 "$PROGRAM" device game > out || { echo "too slow, or not a pass"; exit 1; }
-printf 'game: PASS\n  model pro: ok\n' | diff - out
+for scope in one_mode every_mode mixed; do
+  for presses in combinations holds pairs same; do
+    echo "$scope, $presses"
+    write_game $scope $presses
+    timeout 20 "$PROGRAM" device game > out || { echo "too slow, or not a pass"; exit 1; }
+
+    # Each of these presses comes before its parts, and in the same layer, so none is masked.
+    case $scope,$presses in *_mode,combinations | *_mode,holds)
+      printf 'game: PASS\n  model pro: ok\n' | diff - out
+    esac
+  done
+done

@@ -82,7 +82,8 @@ They're about the rules in "What a press does", and can't show that the firmware
 - That the printed report says what the verdict does, and the exit codes.
 - That the sequences are the shortest, that traps come nearest first, that nothing is listed twice,
   and which reason an unreachable action gets if several are true.
-- That a check finishes, and doesn't panic. 1,000 modes with 10,000 bindings take well under a second.
+- That a check finishes, and doesn't panic. 200 modes with 3,000 bindings, each for one mode or for
+  all of them, take under a second. Time and memory can grow with the square of the files' size.
 
 On random files, the printed errors and warnings are compared with those of a slow player that tries
 every press, and that follows the report's directions.

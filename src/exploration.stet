@@ -1,4 +1,5 @@
 // The modes that a player can reach on one model, and which of them lead on to the system menu.
+import ./controls { Controls }
 import ./keymap { Keymap }
 import ./moves { all_switches, are_real, cover, is_entered, only_live_entries_fire }
 import ./presses { Press }
@@ -13,10 +14,12 @@ pub spec fn leads(keymap: Keymap, model: Model, from: Text, presses: [Press], to
 pub type Exploration {
   pub readonly keymap: Keymap,
   pub readonly model: Model,
+  pub readonly controls: Controls,
   switches: List<Switch>,
   from_start: Map<Text, Visit>,
   to_menu: Map<Text, Visit>,  // A search from the menu, with each switch reversed.
 }
+  claim @controls.keymap == @keymap and @controls.model == @model
   claim are_real(@switches, @keymap, @model)
   claim every mode: Text {
     if is_entered(@keymap, mode) { cover(@switches, @keymap, @model, mode) }
@@ -28,10 +31,11 @@ pub type Exploration {
 pub fn Exploration.new(keymap: Keymap, model: Model) -> Exploration {
   claim result.keymap == keymap and result.model == model
 
-  switches = all_switches(keymap, model)
+  controls = Controls.new(keymap, model)
+  switches = all_switches(controls)
   from_start = search(switches, keymap.start)
   to_menu = search(switches.map(switch => switch.reversed()), keymap.menu)
-  Exploration { keymap, model, switches, from_start, to_menu }
+  Exploration { keymap, model, controls, switches, from_start, to_menu }
 }
 
 pub fn Exploration.reaches(self, mode: Text) -> Bool { @from_start.has(mode) }

@@ -1,7 +1,8 @@
 // Bindings that never fire, because another one takes every press that would fire them.
+import ./controls { Controls, Trial }
 import ./exploration { Exploration }
 import ./keymap { Entry, Keymap }
-import ./moves { is_live, is_offered, live_entries, only_live_entries_fire }
+import ./moves { only_live_entries_fire }
 import ./presses { Press }
 import ./profiles { Model }
 import ./traps { can_get, searches_are_exact }
@@ -53,36 +54,44 @@ pub fn find_masks(found: Exploration) -> List<Mask> {
   claim are_the_masks(result, found.keymap, found.model)
 
   proof searches_are_exact(found)
-  found.reachable_modes().flat_map(mode => masks_in(found.keymap, found.model, mode))
+  found.reachable_modes().flat_map(mode => masks_in(found.controls, mode))
 }
 
-fn masks_in(keymap: Keymap, model: Model, mode: Text) -> List<Mask> {
+fn masks_in(controls: Controls, mode: Text) -> List<Mask> {
+  spec keymap = controls.keymap
+  spec model = controls.model
   claim every mask in result { mask.is_true(keymap, model) and mask.mode == mode }
   claim every mask: Mask {
     if mask.mode == mode and mask.is_due(keymap, model) { result.has(mask) }
   }
 
-  live = live_entries(keymap, model, mode)
-  var masks = List<Mask>()
-  for masked, entry in keymap.entries {
-    invariant every mask: Mask {
-      if mask.mode == mode and mask.masked < masked and mask.is_due(keymap, model) {
-        masks.has(mask)
-      }
+  trials = controls.trials(mode)
+  prove every mask: Mask {
+    if mask.mode == mode and mask.is_due(keymap, model) {
+      mask.is_true(keymap, model) and trials.has(Trial { tried: mask.masked, fired: mask.by })
     }
-
-    if not is_offered(entry, model, mode) or live.has(masked) { continue }
-    by = keymap.fired(mode, entry.binding.press) else panic("an entry matches its own press")
-    prove every press: Press {
-      if model.can_make(press) { keymap.fired(mode, press) != masked }
-    } by {
-      only_live_entries_fire(keymap, model, mode, press)
-    }
-
-    if deserves_warning(entry, keymap.entries[by]) { masks.push(Mask { mode, masked, by }) }
+  } by {
+    due_mask_is_true(mask, keymap, model)
   }
 
-  masks
+  entries = controls.keymap.entries
+  trials
+    .filter(
+      trial => trial.fired != trial.tried
+        and deserves_warning(entries[trial.tried], entries[trial.fired])
+    )
+    .map(trial => Mask { mode, masked: trial.tried, by: trial.fired })
+}
+
+proof fn due_mask_is_true(mask: Mask, keymap: Keymap, model: Model) {
+  require mask.is_due(keymap, model)
+  claim mask.is_true(keymap, model)
+
+  prove every press: Press {
+    if model.can_make(press) { keymap.fired(mask.mode, press) != mask.masked }
+  } by {
+    only_live_entries_fire(keymap, model, mask.mode, press)
+  }
 }
 
 fn deserves_warning(loser: Entry, winner: Entry) -> Bool {

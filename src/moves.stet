@@ -2,15 +2,11 @@
 //
 // There are endless presses, but a binding that any press fires is also fired by its own press. So
 // trying each binding's own press covers them all.
-import ./keymap { Entry, Keymap }
+import ./controls { Controls, Trial }
+import ./keymap { Keymap }
 import ./presses { Press }
 import ./profiles { Model }
 import ./search { Switch }
-
-// Whether the entry applies in this mode, and the model has its buttons.
-pub fn is_offered(entry: Entry, model: Model, mode: Text) -> Bool {
-  entry.binding.applies_in(mode) and model.can_make(entry.binding.press)
-}
 
 // The entry at this position is fired by its own press, which the model can make.
 pub spec fn is_live(keymap: Keymap, model: Model, mode: Text, at: Int) -> Bool {
@@ -26,29 +22,20 @@ pub proof fn only_live_entries_fire(keymap: Keymap, model: Model, mode: Text, pr
 }
 
 // Returns the positions of the entries that can fire in a mode, in order.
-pub fn live_entries(keymap: Keymap, model: Model, mode: Text) -> List<Int> {
-  claim every at in result { is_live(keymap, model, mode, at) }
-  claim every at in 0..keymap.entries.size {
-    if is_live(keymap, model, mode, at) { result.has(at) }
+pub fn live_entries(controls: Controls, mode: Text) -> List<Int> {
+  claim every at in result { is_live(controls.keymap, controls.model, mode, at) }
+  claim every at in 0..controls.keymap.entries.size {
+    if is_live(controls.keymap, controls.model, mode, at) { result.has(at) }
   }
 
-  entries = keymap.entries
-  var offered = List<Int>(), live = List<Int>()
-  for at, entry in entries {
-    invariant every i in offered { 0 <= i < at and is_offered(entries[i], model, mode) }
-    invariant every i in 0..at {
-      if is_offered(entries[i], model, mode) { offered.has(i) }
+  trials = controls.trials(mode)
+  prove every at in 0..controls.keymap.entries.size {
+    if is_live(controls.keymap, controls.model, mode, at) {
+      trials.has(Trial { tried: at, fired: at })
     }
-
-    if not is_offered(entry, model, mode) { continue }
-    if not offered.any(i => entry.binding.press.includes(entries[i].binding.press)) {
-      live.push(at)
-    }
-
-    offered.push(at)
   }
 
-  live
+  trials.filter(trial => trial.fired == trial.tried).map(trial => trial.tried)
 }
 
 // A player can only be in the first mode, or in one that a binding switches to.
@@ -82,26 +69,26 @@ pub spec fn cover(switches: [Switch], keymap: Keymap, model: Model, mode: Text) 
   }
 }
 
-pub fn all_switches(keymap: Keymap, model: Model) -> List<Switch> {
-  claim are_real(result, keymap, model)
+pub fn all_switches(controls: Controls) -> List<Switch> {
+  claim are_real(result, controls.keymap, controls.model)
   claim every mode: Text {
-    if is_entered(keymap, mode) { cover(result, keymap, model, mode) }
+    if is_entered(controls.keymap, mode) { cover(result, controls.keymap, controls.model, mode) }
   }
 
-  modes = entered_modes(keymap)
-  switches = modes.flat_map(mode => switches_from(keymap, model, mode))
+  modes = entered_modes(controls.keymap)
+  switches = modes.flat_map(mode => switches_from(controls, mode))
 
   // Without this step, the proof needs the longer search.
-  prove every mode in modes { cover(switches, keymap, model, mode) }
+  prove every mode in modes { cover(switches, controls.keymap, controls.model, mode) }
   switches
 }
 
-pub fn switches_from(keymap: Keymap, model: Model, mode: Text) -> List<Switch> {
-  claim are_real(result, keymap, model)
-  claim cover(result, keymap, model, mode)
+pub fn switches_from(controls: Controls, mode: Text) -> List<Switch> {
+  claim are_real(result, controls.keymap, controls.model)
+  claim cover(result, controls.keymap, controls.model, mode)
 
-  live_entries(keymap, model, mode).filter_map(at => {
-    binding = keymap.entries[at].binding
+  live_entries(controls, mode).filter_map(at => {
+    binding = controls.keymap.entries[at].binding
     binding.to.map(to => Switch { from: mode, press: binding.press, to })
   })
 }

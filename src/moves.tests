@@ -1,7 +1,7 @@
 import ./samples { layered, lite, pro }
 
 fn switches_of(lines: [Text], model: Model) -> List<Text> {
-  all_switches(layered(lines), model)
+  all_switches(Controls.new(layered(lines), model))
     .map(switch => "{switch.from}, {switch.press.describe()}, {switch.to}")
     .sorted()
 }

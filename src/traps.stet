@@ -79,7 +79,7 @@ pub fn find_closed_menu(found: Exploration) -> Route? {
   }
 
   if not found.reaches(menu) { return none }
-  if switches_from(found.keymap, found.model, menu).any(switch => switch.to != menu) { return none }
+  if switches_from(found.controls, menu).any(switch => switch.to != menu) { return none }
   Route { presses: found.route_to(menu), mode: menu }
 }
 

@@ -1,5 +1,6 @@
 // Actions and modes that a player of one model can never get to.
 import ./bindings { Binding }
+import ./controls { Controls }
 import ./exploration { Exploration }
 import ./keymap { Keymap }
 import ./moves { is_live, live_entries, only_live_entries_fire }
@@ -61,7 +62,7 @@ pub fn find_lost_actions(found: Exploration) -> List<LostAction> {
   claim every lost in result { lost.is_true(found.keymap, found.model) }
   claim has_every_lost_action(result, found.keymap, found.model)
 
-  possible = possible_actions(found.keymap, found.model, found.reachable_modes())
+  possible = possible_actions(found.controls, found.reachable_modes())
   prove every action: Text {
     possible.has(action) != is_never_done(found.keymap, found.model, action)
   } by {
@@ -121,7 +122,9 @@ spec fn has_actions_of(actions: Set<Text>, keymap: Keymap, model: Model, mode: T
   }
 }
 
-fn possible_actions(keymap: Keymap, model: Model, modes: [Text]) -> Set<Text> {
+fn possible_actions(controls: Controls, modes: [Text]) -> Set<Text> {
+  spec keymap = controls.keymap
+  spec model = controls.model
   claim every mode in modes { has_actions_of(result, keymap, model, mode) }
   claim every action in result {
     any mode in modes { is_live_action(keymap, model, mode, action) }
@@ -131,8 +134,8 @@ fn possible_actions(keymap: Keymap, model: Model, modes: [Text]) -> Set<Text> {
   for done, mode in modes {
     invariant every earlier in modes[..done] { has_actions_of(actions, keymap, model, earlier) }
 
-    live = live_entries(keymap, model, mode)
-    actions.extend(live.filter_map(at => keymap.entries[at].binding.action))
+    live = live_entries(controls, mode)
+    actions.extend(live.filter_map(at => controls.keymap.entries[at].binding.action))
   }
 
   actions

@@ -1,0 +1,113 @@
+// What happens when a player of one model tries each binding's own press.
+//
+// Asking the keymap would compare every pair of bindings again in every mode. But those with no
+// "in" are the same in all modes, so they're compared with each other just once.
+import ./keymap { Entry, Keymap }
+import ./presses { Press }
+import ./profiles { Model }
+
+// The press of the entry at `tried` fires the one at `fired`. Both are positions in the keymap.
+pub data Trial { tried: Int, fired: Int }
+
+// A player of this model could make the trial in this mode, and the keymap agrees with it.
+pub spec fn Trial.is_true(self, keymap: Keymap, model: Model, mode: Text) -> Bool {
+  0 <= @tried < keymap.entries.size
+    and keymap.entries[@tried].binding.covers(mode)
+    and model.can_make(keymap.entries[@tried].binding.press)
+    and keymap.fired(mode, keymap.entries[@tried].binding.press) == @fired
+}
+
+pub type Controls {
+  pub readonly keymap: Keymap,
+  pub readonly model: Model,
+  fallbacks: List<Int?>,  // One for each entry, which is none if the model lacks its buttons.
+}
+  claim @fallbacks.size == @keymap.entries.size
+  claim every at, fallback in @fallbacks { is_fallback(fallback, @keymap.entries, @model, at) }
+
+// An entry's fallback is the first earlier one with no "in" that takes its press, or else itself.
+spec fn is_fallback(fallback: Int?, entries: [Entry], model: Model, at: Int) -> Bool {
+  require 0 <= at < entries.size
+
+  press = entries[at].binding.press
+  first = fallback else return not model.can_make(press)
+  model.can_make(press)
+    and 0 <= first <= at
+    and (first == at or entries[first].binding.modes is none)
+    and press.makes(entries[first].binding.press)
+    and every earlier in 0..first {
+      entries[earlier].binding.modes is not none or not press.makes(entries[earlier].binding.press)
+    }
+}
+
+pub fn Controls.new(keymap: Keymap, model: Model) -> Controls {
+  claim result.keymap == keymap and result.model == model
+
+  entries = keymap.entries
+  var everywhere = List<Int>(), fallbacks = List<Int?>()
+  for at, entry in entries {
+    invariant fallbacks.size == at and everywhere.is_sorted()
+    invariant every i, fallback in fallbacks { is_fallback(fallback, entries, model, i) }
+    invariant every i in everywhere { 0 <= i < at and entries[i].binding.modes is none }
+    invariant every i in 0..at { entries[i].binding.modes is not none or everywhere.has(i) }
+
+    press = entry.binding.press
+    fallbacks.push(
+      if model.can_make(press) { first_taker(entries, everywhere, press, at) } else { none }
+    )
+    if entry.binding.modes is none { everywhere.push(at) }
+  }
+
+  Controls { keymap, model, fallbacks }
+}
+
+// Returns every trial that a player could make in this mode, in the keymap's order.
+pub fn Controls.trials(self, mode: Text) -> List<Trial> {
+  claim every trial in result { trial.is_true(@keymap, @model, mode) }
+  claim every trial: Trial {
+    if trial.is_true(@keymap, @model, mode) { result.has(trial) }
+  }
+
+  entries = @keymap.entries
+  var local = List<Int>(), trials = List<Trial>()
+  for at, entry in entries {
+    invariant local.is_sorted()
+    invariant every i in local { 0 <= i < at and entries[i].binding.covers(mode) }
+    invariant every i in 0..at {
+      if entries[i].binding.covers(mode) { entries[i].binding.modes is none or local.has(i) }
+    }
+
+    invariant every trial in trials { trial.is_true(@keymap, @model, mode) }
+    invariant every trial: Trial {
+      if trial.tried < at and trial.is_true(@keymap, @model, mode) { trials.has(trial) }
+    }
+
+    if not entry.binding.applies_in(mode) { continue }
+    if @fallbacks[at] is some(fallback) {
+      fired = first_taker(entries, local, entry.binding.press, fallback)
+      trials.push(Trial { tried: at, fired })
+    }
+
+    if entry.binding.modes is not none { local.push(at) }
+  }
+
+  trials
+}
+
+// Returns the first of the rivals before `limit` whose combination the press makes, or else
+// `limit`.
+fn first_taker(entries: [Entry], rivals: [Int], press: Press, limit: Int) -> Int {
+  proved require rivals.is_sorted() and every rival in rivals { 0 <= rival < entries.size }
+  claim result == limit
+    or (result < limit and rivals.has(result) and press.makes(entries[result].binding.press))
+  claim every rival in rivals {
+    result <= rival or not press.makes(entries[rival].binding.press)
+  }
+
+  for rival in rivals {
+    if rival >= limit { break }
+    if press.includes(entries[rival].binding.press) { return rival }
+  }
+
+  limit
+}

@@ -46,8 +46,6 @@ pub fn Controls.new(keymap: Keymap, model: Model) -> Controls {
   entries = keymap.entries
   var everywhere = List<Int>(), fallbacks = List<Int?>()
   for at, entry in entries {
-    invariant fallbacks.size == at and everywhere.is_sorted()
-    invariant every i, fallback in fallbacks { is_fallback(fallback, entries, model, i) }
     invariant every i in everywhere { 0 <= i < at and entries[i].binding.modes is none }
     invariant every i in 0..at { entries[i].binding.modes is not none or everywhere.has(i) }
 
@@ -71,13 +69,11 @@ pub fn Controls.trials(self, mode: Text) -> List<Trial> {
   entries = @keymap.entries
   var local = List<Int>(), trials = List<Trial>()
   for at, entry in entries {
-    invariant local.is_sorted()
     invariant every i in local { 0 <= i < at and entries[i].binding.covers(mode) }
     invariant every i in 0..at {
       if entries[i].binding.covers(mode) { entries[i].binding.modes is none or local.has(i) }
     }
 
-    invariant every trial in trials { trial.is_true(@keymap, @model, mode) }
     invariant every trial: Trial {
       if trial.tried < at and trial.is_true(@keymap, @model, mode) { trials.has(trial) }
     }

@@ -87,6 +87,7 @@ proof fn due_mask_is_true(mask: Mask, keymap: Keymap, model: Model) {
   require mask.is_due(keymap, model)
   claim mask.is_true(keymap, model)
 
+  // An entry that loses its own press loses every other one too.
   prove every press: Press {
     if model.can_make(press) { keymap.fired(mask.mode, press) != mask.masked }
   } by {

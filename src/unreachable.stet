@@ -99,6 +99,8 @@ proof fn dead_action_is_never_done(found: Exploration, possible: Set<Text>, acti
   claim is_never_done(found.keymap, found.model, action)
 
   searches_are_exact(found)
+
+  // The live entries stand for every press, so no other action can be done.
   prove every mode: Text, press: Press {
     if found.model.can_make(press) and found.keymap.fired(mode, press) is some(at) {
       is_live(found.keymap, found.model, mode, at)

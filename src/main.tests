@@ -70,6 +70,21 @@ test "a bad game is refused, and the rest are still checked" with scenarios {
   })
 }
 
+test "the highest exit code wins, in any order" with scenarios {
+  games: List<Text> = ["empty", "racer", "typo"]  // By their own exit codes.
+  (first, second) = (each(0..3), each(0..3))
+  with_tool(() => {
+    expect run_command("device {games[first]} {games[second]}").exit_code == max(first, second)
+  })
+}
+
+test "a file's name can't send control characters to the terminal" with scenarios {
+  with_tool(() => {
+    write_file("game\u{1b}c", "")
+    expect run_command("device game\u{1b}c") == CommandResult { stdout: all_ok("game\u{fffd}c") }
+  })
+}
+
 test "an unknown key or a missing value, anywhere in a valid file, gets no verdict" (seed: u64)
     with scenarios {
   var rng = random.new(seed)

@@ -27,6 +27,7 @@ test "a game adds modes, which it may use before it declares them" {
 test "comments, blank lines, CR LF and a byte-order mark are skipped" {
   sample = game(["\u{feff}# Racing\r", "\r", "  tap=a,do=jump  # high\r"])
   expect sample.bindings.map(binding => binding.describe()) == ["tap a (game:3)"]
+  expect game(["tap=a,do=jump\t# high"]) == game(["tap=a,do=jump"])
 }
 
 test "a comment can't hide options by accident" {
@@ -63,6 +64,26 @@ test "buttons and modes have to be declared" {
     "game:1: mode car isn't declared",
     "game:1: mode boat isn't declared",
   ]
+}
+
+test "a misspelled name is found in either file, wherever it is in a list" {
+  (options, message) = each(
+    ("tap=z+a,do=jump", "no model has the button z"),
+    ("hold=a+z,do=jump", "no model has the button z"),
+    ("tap=a,in=car+play,do=jump", "mode car isn't declared"),
+    ("tap=a,in=play+car,do=jump", "mode car isn't declared"),
+    ("tap=a,to=car", "mode car isn't declared"),
+  )
+
+  expect game_errors(["tap=b,do=duck", options]) == ["game:2: {message}"]
+  expect device_errors("{device_text}\n{options}") == ["device:8: {message}"]
+}
+
+test "a model or a mode can't have another kind of line's keys" {
+  (kind, line) = each(("model", "model=mini,buttons=a"), ("mode", "mode=car"))
+  option = each("ms=9", "in=play", "do=jump", "to=play", "reserved")
+  expect device_errors("{device_text}\n{line},{option}")
+    == ["device:8: \"{option.cut('=').0}\" doesn't go with \"{kind}\""]
 }
 
 test "a game can't invent buttons, move the menu or reserve a combination" {

@@ -53,7 +53,7 @@ So write `tap=l1+a` above `tap=a`, and a long hold above a short one.
 
 ## What's proved
 These hold for every device and game as they were read, and for any presses that a model can make,
-whether or not a file mentions them.
+whether or not a file mentions them. That's any number of its buttons at once, held for any time.
 
 - A press fires the first binding that matches it, in the order above. No binding from either file is
   dropped or added.

@@ -36,12 +36,13 @@ start of a line or after a space begins a comment.
 | `model=lite,buttons=a+b+home` | A model and its buttons. Device only. |
 | `mode=play` | A mode. Add `start` if the player begins there, and `menu` (device only) if it's the system menu. A game's `start` replaces the device's. |
 | `tap=l1+a,…` | A binding for a tap of a button or a combination. |
-| `hold=y,ms=800,…` | A binding for a hold. Without `ms`, it's 500 milliseconds. |
+| `hold=y,ms=800,…` | A binding for a hold of 200 to 10000 milliseconds. Without `ms`, it's 500. |
 
 A binding has `do=ACTION`, `to=MODE` or both. It applies in every mode, unless it has
 `in=MODE+MODE…`. The device may mark one `reserved`.
 
 ## What a press does
+A press of under 200 ms is a tap, and any other is a hold.
 A binding matches a press if its buttons are among those pressed, and both are taps, or both are
 holds and the press lasts long enough. Only the first match fires, in this order, and then by line:
 

@@ -38,7 +38,7 @@ test "a reserved combination loses to an earlier one that's part of it" {
 }
 
 test "a reserved combination beats whatever a game binds" {
-  attempt = each("hold=power,ms=2000", "hold=power,ms=1", "hold=power+a,ms=3000")
+  attempt = each("hold=power,ms=2000", "hold=power,ms=200", "hold=power+a,ms=3000")
   keymap = Keymap.new(device(), game(["mode=car", "in=car,{attempt},do=horn"]))
   expect keymap.action("car", each("hold=power,ms=2000", "hold=power+a,ms=3000")) == "power_off"
 }

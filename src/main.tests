@@ -217,6 +217,36 @@ test "a menu that can't be left gets a warning" with scenarios {
   })
 }
 
+// A device with one model, and a menu in which both a and b do something.
+const handheld = """
+  model=lite,buttons=a+b+x+y+r1+home+power
+  mode=play,start
+  mode=system,menu
+  tap=home+r1,do=screenshot,reserved
+  in=play,tap=home,to=system
+  in=system,tap=a,do=choose
+  in=system,tap=b,to=play
+
+  """
+
+fn check_on_handheld(game: [Text], more_defaults: [Text] = []) -> CommandResult {
+  write_file("dev", handheld + more_defaults.join("\n"))
+  write_file("game", game.join("\n"))
+  run_command("dev game")
+}
+
+fn refusal(message: Str) -> CommandResult { CommandResult { exit_code: 2, stderr: "{message}\n" } }
+
+test "a hold can't be as quick as a reserved tap, nor an exit too long to hold" with scenarios {
+  with_tool(() => {
+    expect check_on_handheld(["hold=home+r1,ms=199,do=cheat"])
+      == refusal(`game:1: "ms" needs a whole number from 200 to 10000, but has "199"`)
+    expect check_on_handheld([
+      "mode=photo", "in=play,tap=x,to=photo", "in=photo,hold=b,ms=10001,to=play",
+    ]) == refusal(`game:3: "ms" needs a whole number from 200 to 10000, but has "10001"`)
+  })
+}
+
 const examples = embed "../examples/"
 const readme: [u8] = embed "../README.md"
 

@@ -1,13 +1,15 @@
 // What a player does with the buttons.
 import ./options { Options, mistake, quoted }
 
-pub type Milliseconds = Int where it >= 1
+const min_hold_ms = 200  // A shorter press is a tap.
+const default_hold_ms = 500
+const max_hold_ms = 10_000  // For a binding. A player may hold on for longer.
+
+pub type Milliseconds = Int where it >= min_hold_ms
 pub type Gesture = tap | hold(Milliseconds)
 
 // The buttons go down together, so their order means nothing.
 pub data Press { buttons: List<Text>, gesture: Gesture = :tap }
-
-const default_hold_ms = 500
 
 // What the claims mean by making a combination: all of its buttons are down, and either both are
 // taps, or both are holds and the press lasts long enough. It's kept apart from `includes`, so that
@@ -56,6 +58,7 @@ pub fn Press.parse(options: Options) -> Press {
 fn hold_time(options: Options) -> Milliseconds {
   if not options.has(:ms) { return default_hold_ms }
   digits = options.value(:ms)
-  if digits.parse_digits(10) is some(number) and Milliseconds.of(number) is some(ms) { return ms }
-  fail mistake(:ms, "needs a whole number from 1 to {Int.max_value()}, but has {quoted(digits)}")
+  if digits.parse_digits(10) is some(ms) and min_hold_ms <= ms <= max_hold_ms { return ms }
+  range = "from {min_hold_ms} to {max_hold_ms}"
+  fail mistake(:ms, "needs a whole number {range}, but has {quoted(digits)}")
 }

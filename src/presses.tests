@@ -12,7 +12,7 @@ test "a hold includes one that's no longer" {
 
 test "taps and holds are separate" {
   expect not press("hold=a").includes(press("tap=a"))
-  expect not press("tap=a").includes(press("hold=a,ms=1"))
+  expect not press("tap=a").includes(press("hold=a,ms=200"))
 }
 
 test "a press is described as a player would make it" {
@@ -22,4 +22,15 @@ test "a press is described as a player would make it" {
 
 test "a hold's time is a positive number" {
   expect press("hold=a,ms={each("0", "-1", "1.5", "1s", "9223372036854775808")}") fails _
+}
+
+test "a hold lasts from 200 to 10000 milliseconds, and both ends are allowed" {
+  for ms in 0..=11_000 {
+    outcome = press("hold=a,ms={ms}").describe() catch e { e.message }
+    if 200 <= ms <= 10_000 {
+      expect outcome == "hold a {ms}ms"
+    } else {
+      expect outcome == "\"ms\" needs a whole number from 200 to 10000, but has \"{ms}\""
+    }
+  }
 }

@@ -113,3 +113,14 @@ test "nothing is declared twice" {
 
   expect device_errors("{device_text}\n{line}") == ["device:8: {message}"]
 }
+
+test "a press that's out of a player's reach is a bad line in either file" {
+  (options, message) = each(
+    ("hold=a,ms=199", `"ms" needs a whole number from 200 to 10000, but has "199"`),
+    ("hold=a,ms=10001", `"ms" needs a whole number from 200 to 10000, but has "10001"`),
+  )
+
+  expect game_errors(["{options},do=jump"]) == ["game:1: {message}"]
+  line = "{options},do=jump{each("", ",reserved")}"
+  expect device_errors("{device_text}\n{line}") == ["device:8: {message}"]
+}

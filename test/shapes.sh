@@ -27,7 +27,7 @@ write_game() {
       for (m = 0; m < modes; m++) print "mode=m" m "\nin=m" m ",tap=next,to=m" (m + 1) % modes
       for (n = bindings; n > 0; n--) {
         if (presses == "combinations") line = "tap=" combination(n)
-        if (presses == "holds") line = "hold=b0,ms=" n
+        if (presses == "holds") line = "hold=b0,ms=" (199 + n)
         if (presses == "pairs") line = "tap=" combination(int((n + 1) / 2))
         if (presses == "same") line = "tap=b0"
         if (scope == "one_mode" || (scope == "mixed" && n % 2)) line = line ",in=m" n % modes

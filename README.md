@@ -33,13 +33,13 @@ start of a line or after a space begins a comment.
 
 | Line | Meaning |
 |-|-|
-| `model=lite,buttons=a+b+home` | A model and its buttons. Device only. |
+| `model=lite,buttons=a+b+home` | A model and its buttons, however many. Device only. |
 | `mode=play` | A mode. Add `start` if the player begins there, and `menu` (device only) if it's the system menu. A game's `start` replaces the device's. |
 | `tap=l1+a,…` | A binding for a tap of a button or a combination. |
 | `hold=y,ms=800,…` | A binding for a hold of 200 to 10000 milliseconds. Without `ms`, it's 500. |
 
-A binding has `do=ACTION`, `to=MODE` or both. It applies in every mode, unless it has
-`in=MODE+MODE…`. The device may mark one `reserved`.
+A binding has four buttons at most, and `do=ACTION`, `to=MODE` or both. It applies in every mode,
+unless it has `in=MODE+MODE…`. The device may mark one `reserved`.
 
 ## What a press does
 A press of under 200 ms is a tap, and any other is a hold.

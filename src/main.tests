@@ -247,6 +247,14 @@ test "a hold can't be as quick as a reserved tap, nor an exit too long to hold" 
   })
 }
 
+test "an exit can't take five buttons" with scenarios {
+  with_tool(() => {
+    game: List<Text> = ["mode=photo", "in=play,tap=x,to=photo", "in=photo,tap=a+b+x+y+r1,to=play"]
+    expect check_on_handheld(game)
+      == refusal(`game:3: "tap" names 5 buttons, but a binding has at most 4`)
+  })
+}
+
 const examples = embed "../examples/"
 const readme: [u8] = embed "../README.md"
 

@@ -1,6 +1,7 @@
 // What a player does with the buttons.
-import ./options { Options, mistake, quoted }
+import ./options { Keyword, Options, mistake, quoted }
 
+const max_buttons = 4    // For a binding. A player may press more.
 const min_hold_ms = 200  // A shorter press is a tap.
 const default_hold_ms = 500
 const max_hold_ms = 10_000  // For a binding. A player may hold on for longer.
@@ -51,8 +52,17 @@ pub fn Press.describe(self) -> Text {
 
 // Reads the press of a line that has "tap" or "hold".
 pub fn Press.parse(options: Options) -> Press {
-  if options.has(:tap) { return Press { buttons: options.names(:tap) } }
-  Press { buttons: options.names(:hold), gesture: :hold(hold_time(options)) }
+  if options.has(:tap) { return Press { buttons: combination(options, :tap) } }
+  Press { buttons: combination(options, :hold), gesture: :hold(hold_time(options)) }
+}
+
+fn combination(options: Options, key: Keyword) -> List<Text> {
+  buttons = options.names(key)
+  if buttons.size > max_buttons {
+    fail mistake(key, "names {buttons.size} buttons, but a binding has at most {max_buttons}")
+  }
+
+  buttons
 }
 
 fn hold_time(options: Options) -> Milliseconds {

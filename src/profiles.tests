@@ -118,9 +118,18 @@ test "a press that's out of a player's reach is a bad line in either file" {
   (options, message) = each(
     ("hold=a,ms=199", `"ms" needs a whole number from 200 to 10000, but has "199"`),
     ("hold=a,ms=10001", `"ms" needs a whole number from 200 to 10000, but has "10001"`),
+    ("tap=a+b+l1+home+power", `"tap" names 5 buttons, but a binding has at most 4`),
+    ("hold=a+b+l1+home+power+paddle", `"hold" names 6 buttons, but a binding has at most 4`),
+    ("ms=1,hold=a+b+l1+home+power", `"hold" names 5 buttons, but a binding has at most 4`),
   )
 
   expect game_errors(["{options},do=jump"]) == ["game:1: {message}"]
   line = "{options},do=jump{each("", ",reserved")}"
   expect device_errors("{device_text}\n{line}") == ["device:8: {message}"]
+}
+
+test "a binding may have four buttons, and a model or an \"in\" any number of names" {
+  expect game_errors(["{each("tap", "hold")}=a+b+l1+home,do=jump"]).is_empty()
+  expect game_errors(["mode=x", "mode=y", "mode=z", "in=play+system+x+y+z,tap=a,to=x"]).is_empty()
+  expect device().models.map(model => model.buttons.size) == [5, 6]
 }

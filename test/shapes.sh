@@ -5,7 +5,7 @@ modes=${MODES:-200}
 bindings=${BINDINGS:-3000}
 
 cat > device <<END
-model=pro,buttons=b0+b1+b2+b3+b4+b5+b6+b7+b8+b9+b10+b11+b12+b13+next+home
+model=pro,buttons=$(seq -f 'b%g' -s + 0 23)+next+home
 mode=system,menu,start
 tap=home,to=system
 END
@@ -13,22 +13,22 @@ END
 # Writes a chain of modes, and bindings with the given scope and kind of press.
 write_game() {
   awk -v modes="$modes" -v bindings="$bindings" -v scope="$1" -v presses="$2" '
-    # The buttons are the bits of n, so no combination is part of one with a smaller number.
-    function combination(n,  bit, names) {
-      for (bit = 0; n > 0; bit++) {
-        if (n % 2) names = names "+b" bit
-        n = int(n / 2)
-      }
-      return substr(names, 2)
+    # Numbers every combination of this size, after those that already have a number.
+    function number(size, first, names,  button) {
+      if (size == 0) { combination[++count] = substr(names, 2); return }
+      for (button = first; button < 24; button++) number(size - 1, button + 1, names "+b" button)
     }
 
     BEGIN {
+      # The small ones come first, so no combination is part of one with a smaller number.
+      for (size = 1; size <= 4; size++) number(size, 0, "")
+
       print "in=system,tap=next,to=m0"
       for (m = 0; m < modes; m++) print "mode=m" m "\nin=m" m ",tap=next,to=m" (m + 1) % modes
       for (n = bindings; n > 0; n--) {
-        if (presses == "combinations") line = "tap=" combination(n)
+        if (presses == "combinations") line = "tap=" combination[n]
         if (presses == "holds") line = "hold=b0,ms=" (199 + n)
-        if (presses == "pairs") line = "tap=" combination(int((n + 1) / 2))
+        if (presses == "pairs") line = "tap=" combination[int((n + 1) / 2)]
         if (presses == "same") line = "tap=b0"
         if (scope == "one_mode" || (scope == "mixed" && n % 2)) line = line ",in=m" n % modes
         print line ",do=action" n

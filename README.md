@@ -50,7 +50,8 @@ holds and the press lasts long enough. Only the first match fires, in this order
 2. the game's bindings with `in`, and then those without
 3. the device's bindings with `in`, and then those without
 
-So write `tap=l1+a` above `tap=a`, and a long hold above a short one.
+So write `tap=l1+a` above `tap=a`, and a long hold above a short one. A device's file is invalid if a
+reserved binding's own press matches a reserved binding on an earlier line, since it could never fire.
 
 ## What's proved
 These hold for every device and game as they were read, and for any presses that a model can make,
@@ -59,8 +60,9 @@ whether or not a file mentions them. That's any number of its buttons at once, h
 - A press fires the first binding that matches it, in the order above. No binding from either file is
   dropped or added.
 - A press that makes a reserved combination fires the first reserved binding that it matches, in any
-  game and mode. That may not be the one you meant: a reserved `tap=home` masks a reserved
-  `tap=home+a` below it.
+  game and mode.
+- If a device's file is accepted, each reserved binding's own press fires that very binding, in any
+  game and mode.
 - A profile passes exactly when the game binds no reserved combination and, on every model, the
   system menu can be reached from every reachable mode.
 - A verdict has findings for each of the device's models, in order, and for no others.

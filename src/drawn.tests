@@ -53,7 +53,26 @@ fn some_of(edit rng: Rng, choices: [Int]) -> List<Int> {
   shuffled
 }
 
+pub fn is_among(buttons: [Int], others: [Int]) -> Bool { buttons.all(button => others.has(button)) }
+
+pub fn Line.answers(self, buttons: [Int], ms: Int) -> Bool {
+  is_among(@buttons, buttons) and (ms == 0) == (@ms == 0) and ms >= @ms
+}
+
+// The first reserved line that answers this line's own press.
+pub fn Drawn.reserved_for(self, own: Line) -> Line? {
+  @lines.first_where(other => other.owner is :reserved and other.answers(own.buttons, own.ms))
+}
+
 pub fn draw(edit rng: Rng) -> Drawn {
+  loop {
+    files = draw_well_formed(edit rng)
+    reserved = files.lines.filter(line => line.owner is :reserved)
+    if reserved.all(own => files.reserved_for(own) == own) { return files }
+  }
+}
+
+fn draw_well_formed(edit rng: Rng) -> Drawn {
   var device = File { name: "device", line_break: one_of(edit rng, ["\n", "\r\n"]) }
   var game = File { name: "game", line_break: one_of(edit rng, ["\n", "\r\n"]) }
 
@@ -127,6 +146,11 @@ fn File.bind(edit self, edit rng: Rng, owner: Owner, known_modes: [Int]) -> Line
 
   @add(edit rng, options)
   Line { owner, number: @rows.size, buttons, ms, only_in, to, action }
+}
+
+// Adds a reserved binding at the end of the device's file, which may make that invalid.
+pub fn Drawn.reserve(edit self, edit rng: Rng) {
+  @lines.push(@device.bind(edit rng, :reserved, [@menu]))
 }
 
 pub type Damage = unknown_key_added | key_misspelled | bare_key_added | value_removed

@@ -2,6 +2,7 @@
 import ./bindings { Binding }
 import ./presses { Press }
 import ./profiles { Device, Game }
+import ./reserved { no_reserved_is_masked, reserved_among }
 
 // From the top down.
 pub type Layer = reserved | game_mode | game_everywhere | device_mode | device_everywhere
@@ -18,7 +19,7 @@ pub data Keymap {
 pub fn Keymap.new(device: Device, game: Game) -> Keymap {
   claim result.menu == device.menu and result.start == (game.start else device.start)
   claim result.modes == device.modes + game.modes
-  spec reserved = reserved_bindings(device)
+  spec reserved = reserved_among(device.bindings)
   claim result.entries.size >= reserved.size
   claim every at, binding in reserved { result.entries[at].binding == binding }
 
@@ -39,20 +40,16 @@ pub fn Keymap.new(device: Device, game: Game) -> Keymap {
   }
 }
 
-spec fn reserved_bindings(device: Device) -> [Binding] {
-  device.bindings.filter(binding => binding.is_reserved)
-}
-
 // The first reserved binding in the device's file whose combination this press makes.
 pub spec fn reserved_for(device: Device, press: Press) -> Binding? {
-  reserved = reserved_bindings(device)
+  reserved = reserved_among(device.bindings)
   reserved[try reserved.find_where(binding => press.makes(binding.press))]
 }
 
 // The lines of the two files that belong in a layer.
 spec fn written_in(layer: Layer, device: Device, game: Game) -> [Binding] {
   match layer {
-    :reserved => reserved_bindings(device)
+    :reserved => reserved_among(device.bindings)
     :game_mode => game.bindings.filter(own => own.modes is not none)
     :game_everywhere => game.bindings.filter(own => own.modes is none)
     :device_mode => device.bindings.filter(own => not own.is_reserved and own.modes is not none)
@@ -135,6 +132,17 @@ pub proof fn no_game_overrides_reserved(device: Device, game: Game, mode: Text, 
   claim if reserved_for(device, press) is some(reserved) {
     keymap.fired(mode, press) is some(at) and keymap.entries[at].binding == reserved
   }
+}
+
+// On any device that `Device.parse` accepts, a reserved binding's own press fires that very
+// binding, whatever the game and the mode.
+pub proof fn reserved_bindings_fire(device: Device, game: Game, mode: Text, own: Binding) {
+  require no_reserved_is_masked(device.bindings), device.bindings.has(own), own.is_reserved
+
+  spec keymap = Keymap.new(device, game)
+  claim keymap.fired(mode, own.press) is some(at) and keymap.entries[at].binding == own
+
+  no_game_overrides_reserved(device, game, mode, own.press)
 }
 
 // A game's binding never loses to a default that isn't reserved.

@@ -31,10 +31,12 @@ test "within a layer, the earlier line wins" {
   expect keymap.action("play", "tap=a+b") == "jump"
 }
 
-test "a reserved combination loses to an earlier one that's part of it" {
-  lines = "tap=home,do=quit,reserved\ntap=home+a,do=screenshot,reserved"
+test "a press that makes two reserved combinations fires the earlier one" {
+  lines = "tap=home+a,do=screenshot,reserved\ntap=home,do=quit,reserved"
   keymap = Keymap.new(Device.parse("device", "{device_text}\n{lines}"), Game {})
-  expect keymap.action(each("play", "system"), "tap=home+a") == "quit"
+  mode = each("play", "system")
+  expect keymap.action(mode, "tap=home+a") == "screenshot"
+  expect keymap.action(mode, "tap=home") == "quit"
 }
 
 test "a reserved combination beats whatever a game binds" {

@@ -155,15 +155,12 @@ test "binding a reserved combination fails a game" with scenarios {
   })
 }
 
-test "a reserved combination that an earlier one masks gets a warning" with scenarios {
+test "a device is refused if an earlier reserved combination masks another" with scenarios {
   with_tool(() => {
     write_file("device", "{device_text}\ntap=l1,do=mute,reserved\ntap=l1+a,do=shot,reserved")
-    findings = [
-      "    warning: tap l1+a (device:9) is masked by tap l1 (device:8) in play, system\n",
-      "    warning: action shot is unreachable: tap l1+a (device:9) loses to tap l1 (device:8)\n",
-    ].join("")
-    expect run_command("device")
-      == CommandResult { stdout: "device: PASS\n  model lite:\n{findings}  model pro:\n{findings}" }
+    expect run_command("device") == refusal(
+      "device:9: tap l1+a can never fire, since the reserved tap l1 (device:8) takes its press"
+    )
   })
 }
 
@@ -252,6 +249,42 @@ test "an exit can't take five buttons" with scenarios {
     game: List<Text> = ["mode=photo", "in=play,tap=x,to=photo", "in=photo,tap=a+b+x+y+r1,to=play"]
     expect check_on_handheld(game)
       == refusal(`game:3: "tap" names 5 buttons, but a binding has at most 4`)
+  })
+}
+
+const sleep = "hold=power,do=sleep,reserved"
+const power_off = "hold=power,ms=2000,do=power_off,reserved"
+
+test "a short reserved hold can't come above a long one" with scenarios {
+  with_tool(() => {
+    expect check_on_handheld(["tap=x,do=jump"], ["# Power", sleep, power_off]) == refusal(
+      "dev:10: hold power 2000ms can never fire, since the reserved hold power 500ms (dev:9) takes its press"
+    )
+  })
+}
+
+test "presses at the limits are allowed, and so is a long reserved hold above a short one"
+    with scenarios {
+  game: List<Text> = [
+    "mode=photo",
+    "mode=map",
+    "in=play,hold=a+b+x+y,ms=10000,to=photo",
+    "in=photo,hold=power,ms=200,to=map",
+  ]
+
+  with_tool(() => {
+    expect check_on_handheld(game, [power_off, sleep]) == CommandResult {
+      exit_code: 1,
+      stdout: """
+        game: FAIL
+          model lite:
+            error: mode photo is a trap, with no way to the system menu
+              to get there: hold a+b+x+y 10000ms
+            error: mode map is a trap, with no way to the system menu
+              to get there: hold a+b+x+y 10000ms, hold power 200ms
+
+        """,
+    }
   })
 }
 

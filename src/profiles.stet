@@ -2,6 +2,7 @@
 import ./bindings { Binding, Place }
 import ./options { Keyword, Mistake, Options, mistake }
 import ./presses { Press }
+import ./reserved { masked_reserved, no_reserved_is_masked }
 
 pub data Model { name: Text, buttons: List<Text> }
 
@@ -29,12 +30,17 @@ pub data Game {
 pub data Invalid { messages: List<Text> }
 
 pub fn Device.parse(file: Str, text: Str) -> Device {
+  claim if succeeds { no_reserved_is_masked(result.bindings) }
+
   var draft = Draft { is_device: true }
   draft.read(file, text)
 
   if draft.models.is_empty() { fail Invalid { messages: ["{file}: no model is declared"] } }
   start = draft.start else fail Invalid { messages: ["{file}: no mode is marked \"start\""] }
   menu = draft.menu else fail Invalid { messages: ["{file}: no mode is marked \"menu\""] }
+
+  messages = masked_reserved(draft.bindings)
+  if not messages.is_empty() { fail Invalid { messages } }
   Device { models: draft.models, modes: draft.modes.keys(), start, menu, bindings: draft.bindings }
 }
 

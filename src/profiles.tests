@@ -133,3 +133,32 @@ test "a binding may have four buttons, and a model or an \"in\" any number of na
   expect game_errors(["mode=x", "mode=y", "mode=z", "in=play+system+x+y+z,tap=a,to=x"]).is_empty()
   expect device().models.map(model => model.buttons.size) == [5, 6]
 }
+
+test "each reserved binding that can never fire is listed, with the first that takes its press" {
+  lines = [
+    "tap=l1,do=aim",
+    "tap=a+b,do=mute,reserved",
+    "tap=b,do=back,reserved",
+    "tap=b+a,do=mute,reserved",
+    "tap=l1+b,do=shot,reserved",
+    "hold=a+b,do=reset,reserved",
+    "hold=power+a,ms=2000,do=reboot,reserved",
+  ].join("\n")
+  expect device_errors("{device_text}\n{lines}") == [
+    "device:11: tap b+a can never fire, since the reserved tap a+b (device:9) takes its press",
+    "device:12: tap l1+b can never fire, since the reserved tap b (device:10) takes its press",
+    "device:14: hold power+a 2000ms can never fire, since the reserved hold power 2000ms (device:5) takes its press",
+  ]
+}
+
+test "reserved bindings that can never fire are listed only if nothing else is wrong" {
+  masked = "{device_text}\nhold=power,ms=2000,do=sleep,reserved"
+  (text, message) = each(
+    ("{masked}\ntap=a,turbo", `device:9: unknown key "turbo"`),
+    ("{masked}\ntap=z,do=jump", "device:9: no model has the button z"),
+    (masked.replace(",start", ""), `device: no mode is marked "start"`),
+    (masked.replace(",menu", ""), `device: no mode is marked "menu"`),
+  )
+
+  expect device_errors(text) == [message]
+}

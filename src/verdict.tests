@@ -1,17 +1,11 @@
 // Compares the checker, from the files' text to the report, with a slow player that follows
 // README.md and tries every possible press in every mode.
 import random
-import ./drawn { Drawn, Line, button_names, draw, joined, modes }
+import ./drawn { Drawn, Line, button_names, draw, is_among, joined, modes }
 import ./report
 
 const combinations: List<List<Int>> = [[0], [1], [2], [0, 1], [0, 2], [1, 2], [0, 1, 2]]
 const press_times: List<Int> = [0, 498, 499, 500, 501, 502]
-
-fn is_among(buttons: [Int], others: [Int]) -> Bool { buttons.all(button => others.has(button)) }
-
-fn Line.answers(self, buttons: [Int], ms: Int) -> Bool {
-  is_among(@buttons, buttons) and (ms == 0) == (@ms == 0) and ms >= @ms
-}
 
 fn Line.is_in(self, mode: Int) -> Bool { @only_in.is_empty() or @only_in.has(mode) }
 
@@ -19,9 +13,12 @@ fn Line.layer(self) -> Int {
   2 * Int(@owner) + if @only_in.is_empty() { 1 } else { 0 }
 }
 
+fn Line.press(self) -> Text {
+  if @ms == 0 { "tap {joined(@buttons)}" } else { "hold {joined(@buttons)} {@ms}ms" }
+}
+
 fn Line.shown(self) -> Text {
-  press = if @ms == 0 { "tap {joined(@buttons)}" } else { "hold {joined(@buttons)} {@ms}ms" }
-  "{press} ({if @owner is :game { "game" } else { "device" }}:{@number})"
+  "{@press()} ({if @owner is :game { "game" } else { "device" }}:{@number})"
 }
 
 data Player { files: Drawn, buttons: List<Int> }
@@ -145,11 +142,9 @@ fn Player.read(self, printed: [Text]) -> List<Text> {
   findings
 }
 
-fn override_errors(lines: [Line]) -> List<Text> {
-  lines.filter(line => line.owner is :game).filter_map(own => {
-    reserved = try lines.first_where(
-      other => other.owner is :reserved and other.answers(own.buttons, own.ms)
-    )
+fn override_errors(files: Drawn) -> List<Text> {
+  files.lines.filter(line => line.owner is :game).filter_map(own => {
+    reserved = try files.reserved_for(own)
     "error: {own.shown()} can't override the reserved {reserved.shown()}"
   })
 }
@@ -167,7 +162,7 @@ test "the checker agrees with a player who tries everything" (seed: u64) {
     .map(part => part.lines().map(line => Text(line.trim())))
   expect parts.size == 1 + files.models.size
 
-  errors = override_errors(files.lines)
+  errors = override_errors(files)
   var should_pass = errors.is_empty()
   for at, buttons in files.models {
     player = Player { files, buttons }
@@ -199,4 +194,24 @@ test "the drawn files get every kind of verdict and finding" {
     "loses to",
   )
   expect reports.count(text => text.contains(words)) >= 3
+}
+
+test "a device is refused just when a player can't fire one of its reserved lines" (seed: u64) {
+  var rng = random.new(seed), files = draw(edit rng)
+  for _ in 0..rng.below(6) { files.reserve(edit rng) }
+
+  player = Player { files, buttons: [0, 1, 2] }
+  fired = player.try_everything(files.start)
+  dead = files.lines.filter(line => line.owner is :reserved and not fired.has(line))
+  messages = dead.map(line => {
+    taker = player.press(files.start, line.buttons, line.ms) else panic("a line answers itself")
+    reason = "the reserved {taker.shown()} takes its press"
+    "device:{line.number}: {line.press()} can never fire, since {reason}"
+  })
+
+  if dead.is_empty() {
+    expect report_on(files).starts_with("game: ")
+  } else {
+    expect (report_on(files) catch e { e.messages.join("\n") }) == messages.join("\n")
+  }
 }

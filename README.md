@@ -38,13 +38,16 @@ start of a line or after a space begins a comment.
 | `tap=l1+a,…` | A binding for a tap of a button or a combination. |
 | `hold=y,ms=800,…` | A binding for a hold of 200 to 10000 milliseconds. Without `ms`, it's 500. |
 
-A binding has four buttons at most, and `do=ACTION`, `to=MODE` or both. It applies in every mode,
-unless it has `in=MODE+MODE…`. The device may mark one `reserved`.
+A binding has four buttons at most, and `do=ACTION`, `to=MODE` or both. The device may mark one
+`reserved`. With `in=MODE+MODE…`, it applies in just those modes. Without, a device's binding applies
+in every mode, and a game's in every mode but the system menu, even if the player starts there. So a
+game changes the menu only by naming it in `in`.
 
 ## What a press does
 A press of under 200 ms is a tap, and any other is a hold.
-A binding matches a press if its buttons are among those pressed, and both are taps, or both are
-holds and the press lasts long enough. Only the first match fires, in this order, and then by line:
+In a mode where it applies, a binding matches a press if its buttons are among those pressed, and
+both are taps, or both are holds and the press lasts long enough. Only the first match fires, in
+this order, and then by line:
 
 1. reserved bindings
 2. the game's bindings with `in`, and then those without

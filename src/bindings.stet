@@ -8,7 +8,7 @@ pub fn Place.describe(self) -> Text { "{@file}:{@line}" }
 
 pub data Binding {
   press: Press,
-  modes: List<Text>? = none,  // Where it applies. None means every mode.
+  modes: List<Text>? = none,  // Its "in". The keymap says where one without it applies.
   action: Text? = none,
   to: Text? = none,  // The mode that it switches to.
   is_reserved: Bool = false,
@@ -20,7 +20,7 @@ pub spec fn Binding.covers(self, mode: Text) -> Bool {
   @modes is none or any named in (@modes else []) { named == mode }
 }
 
-// The binding fires on this press, unless another comes before it.
+// The binding is for this press, in this mode.
 pub spec fn Binding.answers(self, mode: Text, press: Press) -> Bool {
   @covers(mode) and press.makes(@press)
 }

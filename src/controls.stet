@@ -1,7 +1,8 @@
 // What happens when a player of one model tries each binding's own press.
 //
 // Asking the keymap would compare every pair of bindings again in every mode. But those with no
-// "in" are the same in all modes, so they're compared with each other just once.
+// "in" are the same in all modes but the system menu, so they're compared with each other just
+// once.
 import ./keymap { Entry, Keymap }
 import ./presses { Press }
 import ./profiles { Model }
@@ -12,7 +13,7 @@ pub data Trial { tried: Int, fired: Int }
 // A player of this model could make the trial in this mode, and the keymap agrees with it.
 pub spec fn Trial.is_true(self, keymap: Keymap, model: Model, mode: Text) -> Bool {
   0 <= @tried < keymap.entries.size
-    and keymap.entries[@tried].binding.covers(mode)
+    and keymap.covers(keymap.entries[@tried], mode)
     and model.can_make(keymap.entries[@tried].binding.press)
     and keymap.fired(mode, keymap.entries[@tried].binding.press) == @fired
 }
@@ -69,18 +70,24 @@ pub fn Controls.trials(self, mode: Text) -> List<Trial> {
   entries = @keymap.entries
   var local = List<Int>(), trials = List<Trial>()
   for at, entry in entries {
-    invariant every i in local { 0 <= i < at and entries[i].binding.covers(mode) }
+    invariant every i in local { 0 <= i < at and @keymap.covers(entries[i], mode) }
     invariant every i in 0..at {
-      if entries[i].binding.covers(mode) { entries[i].binding.modes is none or local.has(i) }
+      if @keymap.covers(entries[i], mode) { entries[i].binding.modes is none or local.has(i) }
     }
 
     invariant every trial: Trial {
       if trial.tried < at and trial.is_true(@keymap, @model, mode) { trials.has(trial) }
     }
 
-    if not entry.binding.applies_in(mode) { continue }
+    if not @keymap.applies(entry, mode) { continue }
     if @fallbacks[at] is some(fallback) {
-      fired = first_taker(entries, local, entry.binding.press, fallback)
+      fired = if @keymap.applies(entries[fallback], mode) {
+        first_taker(entries, local, entry.binding.press, fallback)
+      } else {
+        // The fallback is a game's plain binding, and this is the system menu.
+        @keymap.fired(mode, entry.binding.press) else panic("an entry matches its own press")
+      }
+
       trials.push(Trial { tried: at, fired })
     }
 

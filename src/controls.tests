@@ -1,4 +1,5 @@
-import ./samples { layered, lite }
+import ./profiles { Device, Game }
+import ./samples { device_text, layered, lite }
 
 test "a press goes to the first binding that takes it, with or without an \"in\"" {
   keymap = layered([
@@ -6,9 +7,19 @@ test "a press goes to the first binding that takes it, with or without an \"in\"
     "tap=a,do=jump",
     "tap=l1+a,do=roll",
     "tap=paddle,do=boost",
+    "mode=car",
   ])
   places = keymap.entries.map(entry => entry.binding.place.describe())
-  (mode, winner) = each(("play", "game:1"), ("system", "game:2"))
+  (mode, winner) = each(("play", "game:1"), ("car", "game:2"))
   lost = Controls.new(keymap, lite()).trials(mode).filter(trial => trial.fired != trial.tried)
   expect lost.map(trial => (places[trial.tried], places[trial.fired])) == [("game:3", winner)]
+}
+
+test "in the menu, a press passes over a game's plain bindings to the default that takes it" {
+  device = Device.parse("device", "{device_text}\ntap=l1,do=mute\ntap=l1+a,do=shot")
+  keymap = Keymap.new(device, Game.parse("game", "tap=a,do=jump", device))
+  places = keymap.entries.map(entry => entry.binding.place.describe())
+  (mode, winner) = each(("play", "game:1"), ("system", "device:8"))
+  lost = Controls.new(keymap, lite()).trials(mode).filter(trial => trial.fired != trial.tried)
+  expect lost.map(trial => (places[trial.tried], places[trial.fired])) == [("device:9", winner)]
 }

@@ -4,8 +4,8 @@ import ./presses { Press }
 import ./profiles { Device, Game }
 import ./reserved { no_reserved_is_masked, reserved_among }
 
-// From the top down.
-pub type Layer = reserved | game_mode | game_everywhere | device_mode | device_everywhere
+// From the top down. A game's plain bindings are those with no "in".
+pub type Layer = reserved | game_mode | game_plain | device_mode | device_everywhere
 
 pub data Entry { layer: Layer, binding: Binding }
 
@@ -27,7 +27,7 @@ pub fn Keymap.new(device: Device, game: Game) -> Keymap {
   claim result.entries.map(entry => entry.binding)
     == written_in(:reserved, device, game)
       + written_in(:game_mode, device, game)
-      + written_in(:game_everywhere, device, game)
+      + written_in(:game_plain, device, game)
       + written_in(:device_mode, device, game)
       + written_in(:device_everywhere, device, game)
   claim every entry in result.entries { written_in(entry.layer, device, game).has(entry.binding) }
@@ -51,7 +51,7 @@ spec fn written_in(layer: Layer, device: Device, game: Game) -> [Binding] {
   match layer {
     :reserved => reserved_among(device.bindings)
     :game_mode => game.bindings.filter(own => own.modes is not none)
-    :game_everywhere => game.bindings.filter(own => own.modes is none)
+    :game_plain => game.bindings.filter(own => own.modes is none)
     :device_mode => device.bindings.filter(own => not own.is_reserved and own.modes is not none)
     :device_everywhere => device.bindings.filter(own => not own.is_reserved and own.modes is none)
   }
@@ -64,7 +64,7 @@ fn reserved_layer(device: Device) -> List<Entry> {
 fn ordinary_layers(device: Device, game: Game) -> List<Entry> {
   claim result.map(entry => entry.binding)
     == written_in(:game_mode, device, game)
-      + written_in(:game_everywhere, device, game)
+      + written_in(:game_plain, device, game)
       + written_in(:device_mode, device, game)
       + written_in(:device_everywhere, device, game)
   claim every entry in result { written_in(entry.layer, device, game).has(entry.binding) }
@@ -75,7 +75,7 @@ fn ordinary_layers(device: Device, game: Game) -> List<Entry> {
   prove defaults.filter(binding => binding.modes is none)
     == written_in(:device_everywhere, device, game)
   as_layer(:game_mode, game.bindings.filter(binding => binding.modes is not none))
-    + as_layer(:game_everywhere, game.bindings.filter(binding => binding.modes is none))
+    + as_layer(:game_plain, game.bindings.filter(binding => binding.modes is none))
     + as_layer(:device_mode, defaults.filter(binding => binding.modes is not none))
     + as_layer(:device_everywhere, defaults.filter(binding => binding.modes is none))
 }
@@ -87,21 +87,34 @@ fn as_layer(layer: Layer, bindings: [Binding]) -> List<Entry> {
   bindings.map(binding => Entry { layer, binding })
 }
 
-pub fn Entry.matches(self, mode: Text, press: Press) -> Bool {
-  @binding.applies_in(mode) and press.includes(@binding.press)
+// An entry applies where its binding says, but a game's plain bindings stay out of the system menu.
+pub spec fn Keymap.covers(self, entry: Entry, mode: Text) -> Bool {
+  entry.binding.covers(mode) and not (entry.layer is :game_plain and mode == @menu)
+}
+
+// The entry fires on this press, unless another comes before it.
+spec fn Keymap.answers(self, entry: Entry, mode: Text, press: Press) -> Bool {
+  @covers(entry, mode) and press.makes(entry.binding.press)
+}
+
+pub fn Keymap.applies(self, entry: Entry, mode: Text) -> Bool {
+  claim result == @covers(entry, mode)
+
+  if entry.layer is :game_plain and mode == @menu { return false }
+  entry.binding.applies_in(mode)
 }
 
 // A press fires the first entry that matches it, and no other. Returns that entry's position.
 pub fn Keymap.fired(self, mode: Text, press: Press) -> Int? {
   claim if result is some(at) {
-    0 <= at < @entries.size and @entries[at].binding.answers(mode, press)
+    0 <= at < @entries.size and @answers(@entries[at], mode, press)
   }
 
   claim every earlier in 0..(result else @entries.size) {
-    not @entries[earlier].binding.answers(mode, press)
+    not @answers(@entries[earlier], mode, press)
   }
 
-  @entries.find_where(entry => entry.matches(mode, press))
+  @entries.find_where(entry => @applies(entry, mode) and press.includes(entry.binding.press))
 }
 
 // The mode that a player is in after one press.
@@ -145,10 +158,17 @@ pub proof fn reserved_bindings_fire(device: Device, game: Game, mode: Text, own:
   no_game_overrides_reserved(device, game, mode, own.press)
 }
 
+// One of the game's bindings is for this press. In the system menu, only one with "in" counts.
+spec fn game_binds(device: Device, game: Game, mode: Text, press: Press) -> Bool {
+  any own in game.bindings {
+    own.answers(mode, press) and (mode != device.menu or own.modes is not none)
+  }
+}
+
 // A game's binding never loses to a default that isn't reserved.
 pub proof fn game_beats_defaults(device: Device, game: Game, mode: Text, press: Press) {
   spec keymap = Keymap.new(device, game)
-  claim if any own in game.bindings { own.answers(mode, press) } {
+  claim if game_binds(device, game, mode, press) {
     keymap.fired(mode, press) is some(at)
       and (game.bindings.has(keymap.entries[at].binding) or keymap.entries[at].binding.is_reserved)
   }
@@ -158,7 +178,7 @@ pub proof fn game_beats_defaults(device: Device, game: Game, mode: Text, press: 
 pub proof fn defaults_are_kept(device: Device, game: Game, mode: Text, press: Press) {
   spec keymap = Keymap.new(device, game)
   claim if any default in device.bindings { default.answers(mode, press) }
-      and not any own in game.bindings { own.answers(mode, press) } {
+      and not game_binds(device, game, mode, press) {
     keymap.fired(mode, press) is some(at) and device.bindings.has(keymap.entries[at].binding)
   }
 }

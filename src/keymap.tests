@@ -12,17 +12,31 @@ test "a game keeps the defaults that it doesn't replace" {
   expect keymap.fired("play", press("tap=b")) is none
 }
 
-test "a game's binding for every mode beats a default for one" {
-  expect Keymap.new(device(), game(["tap=b,do=duck"])).action("system", "tap=b") == "duck"
+test "a game's plain binding beats a default for one mode" {
+  expect Keymap.new(device(), game(["tap=home,do=map"])).action("play", "tap=home") == "map"
+}
+
+test "a game's plain binding stays out of the menu, even if the player starts there" {
+  start = each("", "mode=system,start")
+  keymap = Keymap.new(device(), game([start, "tap=a,do=jump", "tap=b,do=duck"]))
+  expect keymap.action("play", "tap=a") == "jump" and keymap.action("play", "tap=b") == "duck"
+  expect keymap.fired("system", press("tap=a")) is none
+  expect keymap.after("system", press("tap=b")) == "play"
+}
+
+test "the menu still has the device's plain bindings, and a game's that name it" {
+  plain = Device.parse("device", "{device_text}\ntap=a,do=wake")
+  keymap = Keymap.new(plain, game(["tap=a,do=jump", "in=system,tap=b,do=duck"]))
+  expect keymap.action("system", "tap=a") == "wake" and keymap.action("system", "tap=b") == "duck"
 }
 
 test "within a file, a binding for one mode beats one for every mode" {
-  lines = "tap=a,do=jump\nin=system,tap=a,do=choose"
+  lines = "mode=car\ntap=a,do=jump\nin=car,tap=a,do=horn"
   keymap = each(
     Keymap.new(device(), game([lines])),
     Keymap.new(Device.parse("device", "{device_text}\n{lines}"), Game {}),
   )
-  expect keymap.action("play", "tap=a") == "jump" and keymap.action("system", "tap=a") == "choose"
+  expect keymap.action("play", "tap=a") == "jump" and keymap.action("car", "tap=a") == "horn"
 }
 
 test "within a layer, the earlier line wins" {

@@ -166,13 +166,16 @@ test "a device is refused if an earlier reserved combination masks another" with
 
 test "a masked binding gets one warning for all of its modes" with scenarios {
   with_tool(() => {
-    write_file("game", "tap=a,do=jump\ntap=paddle+a,do=jump")
+    write_file(
+      "game",
+      "tap=a,do=jump\ntap=paddle+a,do=jump\nmode=car\ntap=l1,to=car\ntap=b,to=play",
+    )
     expect run_command("device game") == CommandResult {
       stdout: """
         game: PASS
           model lite: ok
           model pro:
-            warning: tap paddle+a (game:2) is masked by tap a (game:1) in play, system
+            warning: tap paddle+a (game:2) is masked by tap a (game:1) in play, car
 
         """,
     }
@@ -200,7 +203,10 @@ test "an unreachable action comes with its reason" with scenarios {
 
 test "a menu that can't be left gets a warning" with scenarios {
   with_tool(() => {
-    write_file("game", "tap=b,do=duck\nin=system,tap=a,to=system\nin=system,tap=paddle,to=play")
+    write_file(
+      "game",
+      "in=system,tap=b,do=duck\nin=system,tap=a,to=system\nin=system,tap=paddle,to=play",
+    )
     expect run_command("device game") == CommandResult {
       stdout: """
         game: PASS
@@ -285,6 +291,40 @@ test "presses at the limits are allowed, and so is a long reserved hold above a 
 
         """,
     }
+  })
+}
+
+test "a game's plain bindings leave the menu its buttons" with scenarios {
+  with_tool(() => {
+    expect check_on_handheld(["tap=a,do=jump", "tap=b,do=duck"])
+      == CommandResult { stdout: "game: PASS\n  model lite: ok\n" }
+  })
+}
+
+test "a game may name the menu, where its plain bindings neither mask nor are masked"
+    with scenarios {
+  with_tool(() => {
+    expect check_on_handheld(["in=play+system,tap=b,do=duck", "tap=a,do=jump", "tap=a+x,do=dash"])
+      == CommandResult {
+        stdout: """
+          game: PASS
+            model lite:
+              warning: mode system, the system menu, can't be left
+                to get there: tap home
+              warning: tap a+x (game:3) is masked by tap a (game:2) in play
+              warning: action dash is unreachable: tap a+x (game:3) loses to tap a (game:2)
+
+          """,
+      }
+  })
+}
+
+test "a plain binding is no way from the menu into a trap" with scenarios {
+  with_tool(() => {
+    expect check_on_handheld(["mode=photo", "tap=y,to=photo", "in=play,tap=y,do=reload"])
+      == CommandResult {
+        stdout: "game: PASS\n  model lite:\n    warning: mode photo is unreachable\n",
+      }
   })
 }
 

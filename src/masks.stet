@@ -13,7 +13,7 @@ pub data Mask { mode: Text, masked: Int, by: Int }
 // A player could try the masked entry in this mode, but its own press fires an earlier one.
 spec fn Mask.is_clash(self, keymap: Keymap, model: Model) -> Bool {
   0 <= @by < @masked < keymap.entries.size
-    and keymap.entries[@masked].binding.covers(@mode)
+    and keymap.covers(keymap.entries[@masked], @mode)
     and model.can_make(keymap.entries[@masked].binding.press)
     and keymap.fired(@mode, keymap.entries[@masked].binding.press) == @by
 }
@@ -22,7 +22,7 @@ spec fn Mask.is_clash(self, keymap: Keymap, model: Model) -> Bool {
 // error, and the very same press bound again in a higher layer that isn't the reserved one.
 spec fn is_excused(loser: Entry, winner: Entry) -> Bool {
   match winner.layer {
-    :reserved => loser.layer is :game_mode | :game_everywhere
+    :reserved => loser.layer is :game_mode | :game_plain
     else => winner.layer != loser.layer and winner.binding.press.makes(loser.binding.press)
   }
 }
@@ -97,7 +97,7 @@ proof fn due_mask_is_true(mask: Mask, keymap: Keymap, model: Model) {
 
 fn deserves_warning(loser: Entry, winner: Entry) -> Bool {
   // A game that loses to a reserved combination already gets an error for that.
-  if winner.layer is :reserved { return loser.layer is not :game_mode | :game_everywhere }
+  if winner.layer is :reserved { return loser.layer is not :game_mode | :game_plain }
 
   // Binding the very same press in a higher layer is what layers are for.
   winner.layer == loser.layer or not winner.binding.press.includes(loser.binding.press)

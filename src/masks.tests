@@ -19,6 +19,7 @@ test "putting the larger combination first masks nothing" {
 
 test "replacing the same press from a higher layer isn't reported" {
   expect masks(layered(["tap=b,do=duck", "in=play,tap=b,do=roll"]), pro()).is_empty()
+  expect masks(layered(["tap=home,to=system"]), pro()).is_empty()
 }
 
 test "a game masks a default, and a reserved combination does too" {

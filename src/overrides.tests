@@ -21,3 +21,9 @@ test "each attempt is paired with the reserved binding that its press fires" {
 test "a tap, a shorter hold and an ordinary default are free" {
   expect overridden(each("tap=power", "hold=power,ms=1999", "tap=home")).is_empty()
 }
+
+test "a plain binding is an attempt even if the menu is the only mode" {
+  text = "model=mini,buttons=a\nmode=system,start,menu\ntap=a,do=wake,reserved"
+  strict = Device.parse("device", text)
+  expect find_overrides(strict, Game.parse("game", "tap=a,do=jump", strict)).size == 1
+}

@@ -46,7 +46,7 @@ fn lost_action_line(lost: LostAction) -> Text {
     :press_taken(winner) => "loses to {winner.describe()}"
   }
 
-  "warning: action {lost.action} is unreachable: {lost.binding.describe()} {reason}"
+  "warning: action {lost.action} is unreachable: {lost.entry.binding.describe()} {reason}"
 }
 
 fn mask_lines(keymap: Keymap, masks: [Mask]) -> List<Text> {

@@ -2,7 +2,7 @@
 import ./bindings { Binding }
 import ./controls { Controls }
 import ./exploration { Exploration }
-import ./keymap { Keymap }
+import ./keymap { Entry, Keymap }
 import ./moves { is_live, live_entries, only_live_entries_fire }
 import ./presses { Press }
 import ./profiles { Model }
@@ -11,7 +11,7 @@ import ./traps { can_get, searches_are_exact }
 pub type Obstacle = missing_buttons(List<Text>) | mode_unreachable | press_taken(Binding)
 
 // A binding for an action that can't be done by it, or by any other.
-pub data LostAction { action: Text, binding: Binding, obstacle: Obstacle }
+pub data LostAction { action: Text, entry: Entry, obstacle: Obstacle }
 
 // No press does the action, in any mode that a player can get to.
 pub spec fn is_never_done(keymap: Keymap, model: Model, action: Text) -> Bool {
@@ -24,17 +24,18 @@ pub spec fn is_never_done(keymap: Keymap, model: Model, action: Text) -> Bool {
   }
 }
 
-// The obstacle really stands in this binding's way.
-spec fn Obstacle.is_true(self, keymap: Keymap, model: Model, binding: Binding) -> Bool {
+// The obstacle really stands in this entry's way.
+spec fn Obstacle.is_true(self, keymap: Keymap, model: Model, entry: Entry) -> Bool {
+  binding = entry.binding
   match self {
     :missing_buttons(missing) => missing.size > 0 and every button in missing {
       binding.press.buttons.has(button) and not model.buttons.has(button)
     }
     :mode_unreachable => every mode: Text {
-      if binding.covers(mode) { not can_get(keymap, model, keymap.start, mode) }
+      if keymap.covers(entry, mode) { not can_get(keymap, model, keymap.start, mode) }
     }
     :press_taken(winner) => model.can_make(binding.press) and any mode: Text {
-      binding.covers(mode)
+      keymap.covers(entry, mode)
         and can_get(keymap, model, keymap.start, mode)
         and keymap.fired(mode, binding.press) is some(at)
         and keymap.entries[at].binding == winner
@@ -44,16 +45,16 @@ spec fn Obstacle.is_true(self, keymap: Keymap, model: Model, binding: Binding) -
 
 pub spec fn LostAction.is_true(self, keymap: Keymap, model: Model) -> Bool {
   is_never_done(keymap, model, @action)
-    and @binding.action == @action
-    and any entry in keymap.entries { entry.binding == @binding }
-    and @obstacle.is_true(keymap, model, @binding)
+    and @entry.binding.action == @action
+    and keymap.entries.has(@entry)
+    and @obstacle.is_true(keymap, model, @entry)
 }
 
 // Each binding of an action that can't be done is in the list.
 pub spec fn has_every_lost_action(list: [LostAction], keymap: Keymap, model: Model) -> Bool {
   every entry in keymap.entries {
     if entry.binding.action is some(action) and is_never_done(keymap, model, action) {
-      any lost in list { lost.binding == entry.binding }
+      any lost in list { lost.entry == entry }
     }
   }
 }
@@ -62,7 +63,8 @@ pub fn find_lost_actions(found: Exploration) -> List<LostAction> {
   claim every lost in result { lost.is_true(found.keymap, found.model) }
   claim has_every_lost_action(result, found.keymap, found.model)
 
-  possible = possible_actions(found.controls, found.reachable_modes())
+  reached = found.reachable_modes()
+  possible = possible_actions(found.controls, reached)
   prove every action: Text {
     possible.has(action) != is_never_done(found.keymap, found.model, action)
   } by {
@@ -76,7 +78,7 @@ pub fn find_lost_actions(found: Exploration) -> List<LostAction> {
   found.keymap.entries.filter_map(entry => {
     action = try entry.binding.action
     if possible.has(action) { return none }
-    LostAction { action, binding: entry.binding, obstacle: obstacle_to(found, entry.binding) }
+    LostAction { action, entry, obstacle: obstacle_to(found, reached, entry) }
   })
 }
 
@@ -143,18 +145,20 @@ fn possible_actions(controls: Controls, modes: [Text]) -> Set<Text> {
   actions
 }
 
-// Explains a binding that never fires.
-fn obstacle_to(found: Exploration, binding: Binding) -> Obstacle {
-  claim result.is_true(found.keymap, found.model, binding)
+// Explains an entry that never fires. `reached` has the reachable modes, nearest first.
+fn obstacle_to(found: Exploration, reached: [Text], entry: Entry) -> Obstacle {
+  proved require every mode: Text { reached.has(mode) == found.reaches(mode) }
+  claim result.is_true(found.keymap, found.model, entry)
 
   proof searches_are_exact(found)
+  binding = entry.binding
   missing = binding.press.buttons.filter(button => not found.model.buttons.has(button))
   if not missing.is_empty() { return :missing_buttons(missing) }
 
-  mode = match binding.modes {
-    none => found.keymap.start
-    some(modes) => modes.first_where(named => found.reaches(named)) else return :mode_unreachable
-  }
+  candidates: [Text] = if binding.modes is some(named) { named } else { reached }
+  mode = candidates.first_where(
+    candidate => found.reaches(candidate) and found.keymap.applies(entry, candidate)
+  ) else return :mode_unreachable
 
   winner = found.keymap.fired(mode, binding.press) else panic("an entry matches its own press")
   :press_taken(found.keymap.entries[winner].binding)

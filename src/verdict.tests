@@ -7,8 +7,6 @@ import ./report
 const combinations: List<List<Int>> = [[0], [1], [2], [0, 1], [0, 2], [1, 2], [0, 1, 2]]
 const press_times: List<Int> = [0, 498, 499, 500, 501, 502]
 
-fn Line.is_in(self, mode: Int) -> Bool { @only_in.is_empty() or @only_in.has(mode) }
-
 fn Line.layer(self) -> Int {
   2 * Int(@owner) + if @only_in.is_empty() { 1 } else { 0 }
 }
@@ -23,9 +21,14 @@ fn Line.shown(self) -> Text {
 
 data Player { files: Drawn, buttons: List<Int> }
 
+fn Player.has(self, line: Line, mode: Int) -> Bool {
+  if not line.only_in.is_empty() { return line.only_in.has(mode) }
+  line.owner is not :game or mode != @files.menu
+}
+
 fn Player.press(self, mode: Int, buttons: [Int], ms: Int) -> Line? {
   @files.lines
-    .filter(line => line.is_in(mode) and line.answers(buttons, ms))
+    .filter(line => @has(line, mode) and line.answers(buttons, ms))
     .min_by(line => (line.layer(), line.number))
 }
 
@@ -67,7 +70,7 @@ fn Player.obey(self, directions: Str) -> Int {
 fn Player.masks(self, mode: Int) -> List<Text> {
   fired = @try_everything(mode)
   @files.lines.filter_map(line => {
-    if not line.is_in(mode) or not is_among(line.buttons, @buttons) or fired.has(line) {
+    if not @has(line, mode) or not is_among(line.buttons, @buttons) or fired.has(line) {
       return none
     }
 
@@ -80,13 +83,21 @@ fn Player.masks(self, mode: Int) -> List<Text> {
   })
 }
 
+// The nearest mode that has a line with no "in". If that's not the start, it's one press from the
+// menu, and the first binding that leaves the menu settles a tie.
+fn Player.nearest_mode(self, line: Line) -> Int {
+  if @has(line, @files.start) { return @files.start }
+  exits = @try_everything(@files.menu).filter(exit => exit.to is some(to) and to != @files.menu)
+  exits.min_by(exit => (exit.layer(), exit.number))?.to else panic("another mode was reached")
+}
+
 // Why a line never fires.
 fn Player.reason(self, line: Line, reached: [Int]) -> Text {
   missing = line.buttons.filter(button => not @buttons.has(button))
   if not missing.is_empty() { return "needs {joined(missing)}, which this model lacks" }
-  if not reached.any(mode => line.is_in(mode)) { return "is in no reachable mode" }
+  if not reached.any(mode => @has(line, mode)) { return "is in no reachable mode" }
 
-  mode = line.only_in.first_where(named => reached.has(named)) else @files.start
+  mode = line.only_in.first_where(named => reached.has(named)) else @nearest_mode(line)
   winner = @press(mode, line.buttons, line.ms) else panic("a line answers its own press")
   "loses to {winner.shown()}"
 }

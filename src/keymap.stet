@@ -21,16 +21,15 @@ pub fn Keymap.new(device: Device, game: Game) -> Keymap {
   claim result.modes == device.modes + game.modes
   spec reserved = reserved_among(device.bindings)
   claim result.entries.size >= reserved.size
-  claim every at, binding in reserved { result.entries[at].binding == binding }
+  claim every at, binding in reserved { result.entries[at] == Entry { layer: :reserved, binding } }
 
   // No binding is dropped, added or moved, and each is marked with its own layer.
-  claim result.entries.map(entry => entry.binding)
-    == written_in(:reserved, device, game)
-      + written_in(:game_mode, device, game)
-      + written_in(:game_plain, device, game)
-      + written_in(:device_mode, device, game)
-      + written_in(:device_everywhere, device, game)
-  claim every entry in result.entries { written_in(entry.layer, device, game).has(entry.binding) }
+  claim result.entries
+    == entries_of(:reserved, device, game)
+      + entries_of(:game_mode, device, game)
+      + entries_of(:game_plain, device, game)
+      + entries_of(:device_mode, device, game)
+      + entries_of(:device_everywhere, device, game)
 
   Keymap {
     modes: device.modes + game.modes,
@@ -57,17 +56,20 @@ spec fn written_in(layer: Layer, device: Device, game: Game) -> [Binding] {
   }
 }
 
+spec fn entries_of(layer: Layer, device: Device, game: Game) -> [Entry] {
+  written_in(layer, device, game).map(binding => Entry { layer, binding })
+}
+
 fn reserved_layer(device: Device) -> List<Entry> {
   as_layer(:reserved, device.bindings.filter(binding => binding.is_reserved))
 }
 
 fn ordinary_layers(device: Device, game: Game) -> List<Entry> {
-  claim result.map(entry => entry.binding)
-    == written_in(:game_mode, device, game)
-      + written_in(:game_plain, device, game)
-      + written_in(:device_mode, device, game)
-      + written_in(:device_everywhere, device, game)
-  claim every entry in result { written_in(entry.layer, device, game).has(entry.binding) }
+  claim result
+    == entries_of(:game_mode, device, game)
+      + entries_of(:game_plain, device, game)
+      + entries_of(:device_mode, device, game)
+      + entries_of(:device_everywhere, device, game)
 
   defaults = device.bindings.filter(binding => not binding.is_reserved)
   prove defaults.filter(binding => binding.modes is not none)
@@ -81,8 +83,7 @@ fn ordinary_layers(device: Device, game: Game) -> List<Entry> {
 }
 
 fn as_layer(layer: Layer, bindings: [Binding]) -> List<Entry> {
-  claim result.map(entry => entry.binding) == bindings
-  claim every entry in result { entry.layer == layer and bindings.has(entry.binding) }
+  claim result == bindings.map(binding => Entry { layer, binding })
 
   bindings.map(binding => Entry { layer, binding })
 }

@@ -66,6 +66,7 @@ fn masks_in(controls: Controls, mode: Text) -> List<Mask> {
   }
 
   trials = controls.trials(mode)
+  prove every trial in trials { trial.fired <= trial.tried }
   prove every mask: Mask {
     if mask.mode == mode and mask.is_due(keymap, model) {
       mask.is_true(keymap, model) and trials.has(Trial { tried: mask.masked, fired: mask.by })

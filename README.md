@@ -60,12 +60,14 @@ reserved binding's own press matches a reserved binding on an earlier line, sinc
 These hold for every device and game as they were read, and for any presses that a model can make,
 whether or not a file mentions them. That's any number of its buttons at once, held for any time.
 
-- A press fires the first binding that matches it, in the order above. No binding from either file is
-  dropped or added.
+- A press fires the first binding that applies in the mode and matches it, in the order above. No
+  binding from either file is dropped or added.
 - A press that makes a reserved combination fires the first reserved binding that it matches, in any
   game and mode.
 - If a device's file is accepted, each reserved binding's own press fires that very binding, in any
   game and mode.
+- Unless a game names the system menu in `in`, each press there fires the same binding, and leads to
+  the same mode, as it does with no game.
 - A profile passes exactly when the game binds no reserved combination and, on every model, the
   system menu can be reached from every reachable mode.
 - A verdict has findings for each of the device's models, in order, and for no others.

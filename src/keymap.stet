@@ -183,3 +183,18 @@ pub proof fn defaults_are_kept(device: Device, game: Game, mode: Text, press: Pr
     keymap.fired(mode, press) is some(at) and device.bindings.has(keymap.entries[at].binding)
   }
 }
+
+// The binding that a press fires.
+spec fn Keymap.binding_for(self, mode: Text, press: Press) -> Binding? {
+  @entries[try @fired(mode, press)].binding
+}
+
+// Unless a game names the system menu in "in", each press there does what it does with no game.
+pub proof fn menu_is_left_alone(device: Device, game: Game, press: Press) {
+  require every own in game.bindings { not (own.modes else []).has(device.menu) }
+
+  spec layered = Keymap.new(device, game)
+  spec bare = Keymap.new(device, Game {})
+  claim layered.binding_for(device.menu, press) == bare.binding_for(device.menu, press)
+  claim layered.after(device.menu, press) == bare.after(device.menu, press)
+}

@@ -70,6 +70,8 @@ whether or not a file mentions them. That's any number of its buttons at once, h
   the same mode, as it does with no game.
 - A profile passes exactly when the game binds no reserved combination and, on every model, the
   system menu can be reached from every reachable mode.
+- If a profile passes, the menu can always be reached with presses of four buttons at most, none held
+  for over ten seconds.
 - A verdict has findings for each of the device's models, in order, and for no others.
 - Each attempt to bind a reserved combination is listed, with the reserved binding that its press
   fires, and nothing else is listed as one.
@@ -81,12 +83,15 @@ whether or not a file mentions them. That's any number of its buttons at once, h
   named. Every such binding that a player could try is listed, unless it's a game's attempt on a
   reserved combination, or it loses to the very same press in a higher layer that isn't reserved.
 
-The proofs start from what the parser returns, and stop at the verdict, before it's put into words.
-They're about the rules in "What a press does", and can't show that the firmware follows those.
+The proofs start from the bindings that the parser has read, and stop at the verdict, before it's put
+into words. They're about the rules in "What a press does", and can't show that the firmware follows
+those.
 
 ## What's only tested
 - Reading the files, including the C code, and refusing unknown keys and missing values. Random valid
   files are spoiled at random places, and each has to be refused with the right message.
+- That a press within the limits is accepted, and the messages for one that isn't, or for a reserved
+  binding that can never fire.
 - That the printed report says what the verdict does, and the exit codes.
 - That the sequences are the shortest, that traps come nearest first, that nothing is listed twice,
   and which reason an unreachable action gets if several are true.

@@ -13,7 +13,7 @@ pub data Binding {
   to: Text? = none,  // The mode that it switches to.
   is_reserved: Bool = false,
   place: Place,
-} where not is_reserved or modes is none
+} where press.is_bindable() and (not is_reserved or modes is none)
 
 // The binding has no "in", or names this mode there.
 pub spec fn Binding.covers(self, mode: Text) -> Bool {

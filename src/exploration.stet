@@ -93,6 +93,7 @@ pub proof fn nothing_is_missed(found: Exploration, from: Text, presses: [Press],
 pub spec fn Exploration.way_to_menu(self, mode: Text) -> [Press] {
   require @has_way_to_menu(mode)
   claim leads(@keymap, @model, mode, result, @keymap.menu)
+  claim every press in result { press.is_easy() }
   decreases @to_menu[mode].distance
 
   reversed = @to_menu[mode].by else return []

@@ -53,10 +53,12 @@ fn entered_modes(keymap: Keymap) -> List<Text> {
   modes.into_list()
 }
 
-// Each switch is one that a player can make.
+// Each switch is one that a player can make, with an easy press.
 pub spec fn are_real(switches: [Switch], keymap: Keymap, model: Model) -> Bool {
   every switch in switches {
-    model.can_make(switch.press) and keymap.after(switch.from, switch.press) == switch.to
+    switch.press.is_easy()
+      and model.can_make(switch.press)
+      and keymap.after(switch.from, switch.press) == switch.to
   }
 }
 

@@ -36,6 +36,22 @@ pub fn Press.includes(self, other: Press) -> Bool {
   is_long_enough and other.buttons.all(button => @buttons.has(button))
 }
 
+// What the claims mean by a press that any player can make. Its numbers are kept apart from the
+// code's limits, so that a slip in either fails the proof.
+pub spec fn Press.is_easy(self) -> Bool {
+  @buttons.size <= 4 and match @gesture {
+    :tap => true
+    :hold(ms) => 200 <= ms <= 10_000
+  }
+}
+
+// Whether a binding may ask for this press.
+pub fn Press.is_bindable(self) -> Bool {
+  claim result == @is_easy()
+
+  @buttons.size <= max_buttons and not (@gesture is :hold(ms) and ms > max_hold_ms)
+}
+
 pub proof fn includes_itself(press: Press) { claim press.includes(press) }
 
 pub proof fn includes_is_transitive(large: Press, middle: Press, small: Press) {
@@ -52,6 +68,8 @@ pub fn Press.describe(self) -> Text {
 
 // Reads the press of a line that has "tap" or "hold".
 pub fn Press.parse(options: Options) -> Press {
+  claim if succeeds { result.is_easy() }
+
   if options.has(:tap) { return Press { buttons: combination(options, :tap) } }
   Press { buttons: combination(options, :hold), gesture: :hold(hold_time(options)) }
 }

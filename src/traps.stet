@@ -22,6 +22,21 @@ pub spec fn is_safe(keymap: Keymap, model: Model) -> Bool {
   }
 }
 
+// Easy presses lead from this mode to the system menu.
+spec fn has_easy_way(keymap: Keymap, model: Model, mode: Text) -> Bool {
+  any play: Play {
+    leads(keymap, model, mode, play.presses, keymap.menu)
+      and every press in play.presses { press.is_easy() }
+  }
+}
+
+// Whatever a player has pressed, easy presses lead on to the system menu.
+pub spec fn is_easily_safe(keymap: Keymap, model: Model) -> Bool {
+  every mode: Text {
+    if can_get(keymap, model, keymap.start, mode) { has_easy_way(keymap, model, mode) }
+  }
+}
+
 // The route leads exactly to the mode that it names, and no presses lead from there to the menu.
 pub spec fn is_trap(keymap: Keymap, model: Model, route: Route) -> Bool {
   leads(keymap, model, keymap.start, route.presses, route.mode)
@@ -117,9 +132,23 @@ pub proof fn searches_are_exact(found: Exploration) {
   }
 }
 
+pub proof fn safe_is_easily_safe(found: Exploration) {
+  spec keymap = found.keymap
+  spec model = found.model
+  claim if is_safe(keymap, model) { is_easily_safe(keymap, model) }
+
+  searches_are_exact(found)
+  prove every mode: Text {
+    if found.has_way_to_menu(mode) { has_easy_way(keymap, model, mode) }
+  } by {
+    way_to_menu_is_real(found, mode)
+  }
+}
+
 proof fn way_to_menu_is_real(found: Exploration, mode: Text) {
   require found.has_way_to_menu(mode)
   claim can_get(found.keymap, found.model, mode, found.keymap.menu)
+  claim has_easy_way(found.keymap, found.model, mode)
 
   shown_by(
     found.keymap,

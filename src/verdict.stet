@@ -5,7 +5,8 @@ import ./masks { Mask, are_the_masks, find_masks }
 import ./overrides { Override, are_the_overrides, find_overrides, respects_reserved }
 import ./profiles { Device, Game, Model }
 import ./traps {
-  Route, find_closed_menu, find_traps, has_every_trap, is_safe, is_the_closed_menu, is_trap,
+  Route, find_closed_menu, find_traps, has_every_trap, is_easily_safe, is_safe, is_the_closed_menu,
+  is_trap, safe_is_easily_safe,
 }
 import ./unreachable {
   LostAction, are_the_lost_modes, find_lost_actions, find_lost_modes, has_every_lost_action,
@@ -32,6 +33,10 @@ pub fn check_game(device: Device, game: Game) -> Verdict {
   claim result.passes()
     == (respects_reserved(device, game)
       and every model in device.models { is_safe(layered, model) })
+  claim if result.passes() {
+    every model in device.models { is_easily_safe(layered, model) }
+  }
+
   claim result.models.map(findings => findings.model) == device.models
   claim are_the_overrides(result.overrides, device, game)
   claim every findings in result.models { findings.are_exact(layered) }
@@ -57,8 +62,10 @@ pub spec fn Findings.are_exact(self, keymap: Keymap) -> Bool {
 fn check_model(keymap: Keymap, model: Model) -> Findings {
   claim result.model == model and result.are_exact(keymap)
   claim result.traps.is_empty() == is_safe(keymap, model)
+  claim if result.traps.is_empty() { is_easily_safe(keymap, model) }
 
   found = Exploration.new(keymap, model)
+  proof safe_is_easily_safe(found)
   Findings {
     model,
     traps: find_traps(found),

@@ -72,6 +72,7 @@ fn masks_in(controls: Controls, mode: Text) -> List<Mask> {
       mask.is_true(keymap, model) and trials.has(Trial { tried: mask.masked, fired: mask.by })
     }
   } by {
+    // Trying a binding's own press is enough to tell that no press fires it.
     due_mask_is_true(mask, keymap, model)
   }
 

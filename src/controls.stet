@@ -18,43 +18,68 @@ pub spec fn Trial.is_true(self, keymap: Keymap, model: Model, mode: Text) -> Boo
     and keymap.fired(mode, keymap.entries[@tried].binding.press) == @fired
 }
 
+// The first earlier entry with no "in" that takes an entry's press, or else that entry itself.
+data Fallback { in_menu: Int, elsewhere: Int }
+
 pub type Controls {
   pub readonly keymap: Keymap,
   pub readonly model: Model,
-  fallbacks: List<Int?>,  // One for each entry, which is none if the model lacks its buttons.
+  fallbacks: List<Fallback?>,  // One for each entry, which is none if the model lacks its buttons.
 }
   claim @fallbacks.size == @keymap.entries.size
   claim every at, fallback in @fallbacks { is_fallback(fallback, @keymap.entries, @model, at) }
 
-// An entry's fallback is the first earlier one with no "in" that takes its press, or else itself.
-spec fn is_fallback(fallback: Int?, entries: [Entry], model: Model, at: Int) -> Bool {
+spec fn is_fallback(fallback: Fallback?, entries: [Entry], model: Model, at: Int) -> Bool {
   require 0 <= at < entries.size
 
   press = entries[at].binding.press
   first = fallback else return not model.can_make(press)
   model.can_make(press)
-    and 0 <= first <= at
-    and (first == at or entries[first].binding.modes is none)
+    and is_first_rival(first.in_menu, entries, at, true)
+    and is_first_rival(first.elsewhere, entries, at, false)
+}
+
+spec fn is_first_rival(first: Int, entries: [Entry], at: Int, is_menu: Bool) -> Bool {
+  require 0 <= at < entries.size
+
+  press = entries[at].binding.press
+  0 <= first <= at
+    and (first == at or is_rival(entries[first], is_menu))
     and press.makes(entries[first].binding.press)
     and every earlier in 0..first {
-      entries[earlier].binding.modes is not none or not press.makes(entries[earlier].binding.press)
+      not is_rival(entries[earlier], is_menu) or not press.makes(entries[earlier].binding.press)
     }
+}
+
+// The entry has no "in", and applies in this kind of mode.
+spec fn is_rival(entry: Entry, is_menu: Bool) -> Bool {
+  entry.binding.modes is none and not (is_menu and entry.layer is :game_plain)
 }
 
 pub fn Controls.new(keymap: Keymap, model: Model) -> Controls {
   claim result.keymap == keymap and result.model == model
 
   entries = keymap.entries
-  var everywhere = List<Int>(), fallbacks = List<Int?>()
+  var everywhere = List<Int>(), outside_menu = List<Int>(), fallbacks = List<Fallback?>()
   for at, entry in entries {
-    invariant every i in everywhere { 0 <= i < at and entries[i].binding.modes is none }
-    invariant every i in 0..at { entries[i].binding.modes is not none or everywhere.has(i) }
+    invariant every i in everywhere { 0 <= i < at and is_rival(entries[i], true) }
+    invariant every i in outside_menu { 0 <= i < at and is_rival(entries[i], false) }
+    invariant every i in 0..at { not is_rival(entries[i], true) or everywhere.has(i) }
+    invariant every i in 0..at {
+      not is_rival(entries[i], false) or everywhere.has(i) or outside_menu.has(i)
+    }
 
     press = entry.binding.press
-    fallbacks.push(
-      if model.can_make(press) { first_taker(entries, everywhere, press, at) } else { none }
-    )
-    if entry.binding.modes is none { everywhere.push(at) }
+    if model.can_make(press) {
+      in_menu = first_taker(entries, everywhere, press, at)
+      elsewhere = first_taker(entries, outside_menu, press, in_menu)
+      fallbacks.push(Fallback { in_menu, elsewhere })
+    } else {
+      fallbacks.push(none)
+    }
+
+    if entry.binding.modes is not none { continue }
+    if entry.layer is :game_plain { outside_menu.push(at) } else { everywhere.push(at) }
   }
 
   Controls { keymap, model, fallbacks }
@@ -68,6 +93,7 @@ pub fn Controls.trials(self, mode: Text) -> List<Trial> {
   }
 
   entries = @keymap.entries
+  is_menu = mode == @keymap.menu
   var local = List<Int>(), trials = List<Trial>()
   for at, entry in entries {
     invariant every i in local { 0 <= i < at and @keymap.covers(entries[i], mode) }
@@ -81,13 +107,8 @@ pub fn Controls.trials(self, mode: Text) -> List<Trial> {
 
     if not @keymap.applies(entry, mode) { continue }
     if @fallbacks[at] is some(fallback) {
-      fired = if @keymap.applies(entries[fallback], mode) {
-        first_taker(entries, local, entry.binding.press, fallback)
-      } else {
-        // The fallback is a game's plain binding, and this is the system menu.
-        @keymap.fired(mode, entry.binding.press) else panic("an entry matches its own press")
-      }
-
+      limit = if is_menu { fallback.in_menu } else { fallback.elsewhere }
+      fired = first_taker(entries, local, entry.binding.press, limit)
       trials.push(Trial { tried: at, fired })
     }
 

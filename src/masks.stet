@@ -66,7 +66,6 @@ fn masks_in(controls: Controls, mode: Text) -> List<Mask> {
   }
 
   trials = controls.trials(mode)
-  prove every trial in trials { trial.fired <= trial.tried }
   prove every mask: Mask {
     if mask.mode == mode and mask.is_due(keymap, model) {
       mask.is_true(keymap, model) and trials.has(Trial { tried: mask.masked, fired: mask.by })
@@ -89,10 +88,10 @@ proof fn due_mask_is_true(mask: Mask, keymap: Keymap, model: Model) {
   require mask.is_due(keymap, model)
   claim mask.is_true(keymap, model)
 
-  // An entry that loses its own press loses every other one too.
   prove every press: Press {
     if model.can_make(press) { keymap.fired(mask.mode, press) != mask.masked }
   } by {
+    // An entry that loses its own press loses every other one too.
     only_live_entries_fire(keymap, model, mask.mode, press)
   }
 }

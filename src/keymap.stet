@@ -101,8 +101,7 @@ spec fn Keymap.answers(self, entry: Entry, mode: Text, press: Press) -> Bool {
 pub fn Keymap.applies(self, entry: Entry, mode: Text) -> Bool {
   claim result == @covers(entry, mode)
 
-  if entry.layer is :game_plain and mode == @menu { return false }
-  entry.binding.applies_in(mode)
+  entry.binding.applies_in(mode) and not (entry.layer is :game_plain and mode == @menu)
 }
 
 // A press fires the first entry that matches it, and no other. Returns that entry's position.

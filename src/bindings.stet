@@ -1,16 +1,26 @@
 // A binding says what a press does.
-import ./options { Mistake, Options, mistake }
+import ./options { Keyword, Mistake, Options, mistake }
 import ./presses { Press }
 
 pub data Place { file: Text, line: Int }
 
 pub fn Place.describe(self) -> Text { "{@file}:{@line}" }
 
+// How a binding changes the mode.
+pub type Move = to(Text) | open(Text)
+
+// The mode that the move names.
+pub fn Move.target(self) -> Text? {
+  match self {
+    :to(mode) | :open(mode) => mode
+  }
+}
+
 pub data Binding {
   press: Press,
   modes: List<Text>? = none,  // Its "in". The keymap says where one without it applies.
   action: Text? = none,
-  to: Text? = none,  // The mode that it switches to.
+  move: Move? = none,
   is_reserved: Bool = false,
   place: Place,
 } where press.is_bindable() and (not is_reserved or modes is none)
@@ -33,16 +43,20 @@ pub fn Binding.applies_in(self, mode: Text) -> Bool {
 
 pub fn Binding.describe(self) -> Text { "{@press.describe()} ({@place.describe()})" }
 
+const move_keys: List<Keyword> = [:to, :open]
+
 // Reads a line that has "tap" or "hold".
 pub fn Binding.parse(options: Options, place: Place) -> Binding {
   if options.has(:tap) {
-    options.allow_only(:tap, [:in_modes, :action, :to, :reserved])
+    options.allow_only(:tap, [:in_modes, :action, :to, :open, :reserved])
   } else {
-    options.allow_only(:hold, [:ms, :in_modes, :action, :to, :reserved])
+    options.allow_only(:hold, [:ms, :in_modes, :action, :to, :open, :reserved])
   }
 
-  if not options.has(:action) and not options.has(:to) {
-    fail Mistake { message: `a binding needs "do", "to" or both` }
+  moves = move_keys.filter(key => options.has(key))
+  if moves is [first, second, ..] { fail mistake(second, "doesn't go with \"{first.word}\"") }
+  if moves.is_empty() and not options.has(:action) {
+    fail Mistake { message: `a binding needs "do", "to" or "open"` }
   }
 
   // Otherwise a game could get around it by switching to another mode.
@@ -54,8 +68,14 @@ pub fn Binding.parse(options: Options, place: Place) -> Binding {
     press: Press.parse(options),
     modes: if options.has(:in_modes) { options.names(:in_modes) } else { none },
     action: if options.has(:action) { options.name(:action) } else { none },
-    to: if options.has(:to) { options.name(:to) } else { none },
+    move: parse_move(options),
     is_reserved: options.has(:reserved),
     place,
   }
+}
+
+fn parse_move(options: Options) -> Move? {
+  if options.has(:to) { return :to(options.name(:to)) }
+  if options.has(:open) { return :open(options.name(:open)) }
+  none
 }

@@ -7,11 +7,12 @@ test "a binding's options come in any order" {
     press: Press { buttons: ["l1", "y"], gesture: :hold(800) },
     modes: ["play", "car"],
     action: "pause",
-    to: "map",
+    move: :to("map"),
     place,
   }
 
   expect binding("reserved,tap=home,to=menu").is_reserved
+  expect binding("open=map,tap=y").move == :open("map")
   expect binding("tap=a,do=jump").describe() == "tap a (game:7)"
 }
 
@@ -23,7 +24,8 @@ test "a binding applies in the modes that it names, or else in all" {
 
 test "a binding that makes no sense is refused" {
   (line, message) = each(
-    ("tap=a", `a binding needs "do", "to" or both`),
+    ("tap=a", `a binding needs "do", "to" or "open"`),
+    ("tap=a,open=map,to=car", `"open" doesn't go with "to"`),
     ("tap=a,hold=b,do=jump", `"hold" doesn't go with "tap"`),
     ("tap=a,ms=9,do=jump", `"ms" doesn't go with "tap"`),
     ("hold=a,to=car,start", `"start" doesn't go with "hold"`),

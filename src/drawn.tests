@@ -157,7 +157,7 @@ pub type Damage = unknown_key_added | key_misspelled | bare_key_added | value_re
 
 // From README.md, and not from the parser's own table.
 const keys_with_values: List<Text> = [
-  "model", "buttons", "mode", "tap", "hold", "ms", "in", "do", "to",
+  "model", "buttons", "mode", "tap", "hold", "ms", "in", "do", "to", "open",
 ]
 
 // Spoils one line of the file, at any of its options, and returns the message that this should get.

@@ -119,14 +119,14 @@ pub fn Keymap.fired(self, mode: Text, press: Press) -> Int? {
 
 // The mode that a player is in after one press.
 pub fn Keymap.after(self, mode: Text, press: Press) -> Text {
-  claim if @fired(mode, press) is some(at) and @entries[at].binding.to is some(to) {
+  claim if @fired(mode, press) is some(at) and @entries[at].binding.move?.target() is some(to) {
     result == to
   } else {
     result == mode
   }
 
   position = @fired(mode, press) else return mode
-  @entries[position].binding.to else mode
+  @entries[position].binding.move?.target() else mode
 }
 
 // The mode that a player is in after a sequence of presses.

@@ -40,7 +40,7 @@ pub fn live_entries(controls: Controls, mode: Text) -> List<Int> {
 
 // A player can only be in the first mode, or in one that a binding switches to.
 pub spec fn is_entered(keymap: Keymap, mode: Text) -> Bool {
-  mode == keymap.start or any entry in keymap.entries { entry.binding.to == mode }
+  mode == keymap.start or any entry in keymap.entries { entry.binding.move?.target() == mode }
 }
 
 fn entered_modes(keymap: Keymap) -> List<Text> {
@@ -48,7 +48,7 @@ fn entered_modes(keymap: Keymap) -> List<Text> {
     if is_entered(keymap, mode) { result.has(mode) }
   }
 
-  var modes = Set.of(keymap.entries.filter_map(entry => entry.binding.to))
+  var modes = Set.of(keymap.entries.filter_map(entry => entry.binding.move?.target()))
   modes.add(keymap.start)
   modes.into_list()
 }
@@ -65,7 +65,7 @@ pub spec fn are_real(switches: [Switch], keymap: Keymap, model: Model) -> Bool {
 // There's a switch for each live entry that switches from this mode.
 pub spec fn cover(switches: [Switch], keymap: Keymap, model: Model, mode: Text) -> Bool {
   every at, entry in keymap.entries {
-    if is_live(keymap, model, mode, at) and entry.binding.to is some(to) {
+    if is_live(keymap, model, mode, at) and entry.binding.move?.target() is some(to) {
       switches.has(Switch { from: mode, press: entry.binding.press, to })
     }
   }
@@ -91,6 +91,6 @@ pub fn switches_from(controls: Controls, mode: Text) -> List<Switch> {
 
   live_entries(controls, mode).filter_map(at => {
     binding = controls.keymap.entries[at].binding
-    binding.to.map(to => Switch { from: mode, press: binding.press, to })
+    binding.move?.target().map(to => Switch { from: mode, press: binding.press, to })
   })
 }

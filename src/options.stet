@@ -17,6 +17,7 @@ pub table Keyword | word: Text | needs_value: Bool {
   in_modes        | "in"       | true
   action          | "do"       | true
   to              | "to"       | true
+  open            | "open"     | true
   reserved        | "reserved" | false
 }
 

@@ -163,7 +163,7 @@ fn Draft.unknown_names(self, binding: Binding) -> List<Text> {
   }
 
   var modes = copy binding.modes else []
-  if binding.to is some(target) { modes.push_unique(target) }
+  if binding.move?.target() is some(target) { modes.push_unique(target) }
   for mode in modes {
     if @modes.has(mode) or @device_modes.has(mode) { continue }
     messages.push("{binding.place.describe()}: mode {mode} isn't declared")

@@ -73,6 +73,7 @@ test "a misspelled name is found in either file, wherever it is in a list" {
     ("tap=a,in=car+play,do=jump", "mode car isn't declared"),
     ("tap=a,in=play+car,do=jump", "mode car isn't declared"),
     ("tap=a,to=car", "mode car isn't declared"),
+    ("tap=a,open=car", "mode car isn't declared"),
   )
 
   expect game_errors(["tap=b,do=duck", options]) == ["game:2: {message}"]
@@ -81,7 +82,7 @@ test "a misspelled name is found in either file, wherever it is in a list" {
 
 test "a model or a mode can't have another kind of line's keys" {
   (kind, line) = each(("model", "model=mini,buttons=a"), ("mode", "mode=car"))
-  option = each("ms=9", "in=play", "do=jump", "to=play", "reserved")
+  option = each("ms=9", "in=play", "do=jump", "to=play", "open=play", "reserved")
   expect device_errors("{device_text}\n{line},{option}")
     == ["device:8: \"{option.cut('=').0}\" doesn't go with \"{kind}\""]
 }

@@ -29,3 +29,9 @@ test "a trap may lie beyond the menu" {
 }
 
 test "a mode that nobody can enter isn't a trap" { expect traps(["mode=car"], pro()).is_empty() }
+
+test "a mode that's opened can be a trap, and the menu can be opened too" {
+  lines: List<Text> = ["mode=car", "in=play,tap=a,open=car", "in=car,tap=paddle,open=system"]
+  expect traps(lines, lite()) == ["car: tap a"]
+  expect traps(lines, pro()).is_empty()
+}

@@ -2,6 +2,7 @@
 //
 // There are endless presses, but a binding that any press fires is also fired by its own press. So
 // trying each binding's own press covers them all.
+import ./bindings { Move }
 import ./controls { Controls, Trial }
 import ./keymap { Keymap }
 import ./presses { Press }
@@ -66,7 +67,7 @@ pub spec fn are_real(switches: [Switch], keymap: Keymap, model: Model) -> Bool {
 pub spec fn cover(switches: [Switch], keymap: Keymap, model: Model, mode: Text) -> Bool {
   every at, entry in keymap.entries {
     if is_live(keymap, model, mode, at) and entry.binding.move?.target() is some(to) {
-      switches.has(Switch { from: mode, press: entry.binding.press, to })
+      any switch in switches { switch.from == mode and switch.to == to }
     }
   }
 }
@@ -85,12 +86,20 @@ pub fn all_switches(controls: Controls) -> List<Switch> {
   switches
 }
 
+// If several presses make the same move, the first entry's stands for them all.
 pub fn switches_from(controls: Controls, mode: Text) -> List<Switch> {
   claim are_real(result, controls.keymap, controls.model)
   claim cover(result, controls.keymap, controls.model, mode)
 
-  live_entries(controls, mode).filter_map(at => {
+  var switches = List<Switch>(), made = Set<Move>()
+  for at in live_entries(controls, mode) {
     binding = controls.keymap.entries[at].binding
-    binding.move?.target().map(to => Switch { from: mode, press: binding.press, to })
-  })
+    move = binding.move else continue
+    to = move.target() else continue
+    if made.add(move) {
+      switches.push(Switch { from: mode, press: binding.press, to })
+    }
+  }
+
+  switches
 }

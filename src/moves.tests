@@ -21,3 +21,8 @@ test "a masked binding switches nothing" {
 test "a replaced default switches nothing" {
   expect switches_of(["tap=home,do=map"], pro()) == ["system, tap b, play"]
 }
+
+test "of two presses that make the same move, only the first is kept" {
+  lines: List<Text> = ["mode=car", "in=play,tap=b,to=car", "in=play,tap=a,to=car"]
+  expect switches_of(lines, pro()) == ["play, tap b, car"] + defaults
+}

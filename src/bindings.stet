@@ -1,20 +1,11 @@
 // A binding says what a press does.
 import ./options { Keyword, Mistake, Options, mistake }
+import ./positions { Move }
 import ./presses { Press }
 
 pub data Place { file: Text, line: Int }
 
 pub fn Place.describe(self) -> Text { "{@file}:{@line}" }
-
-// How a binding changes the mode.
-pub type Move = to(Text) | open(Text)
-
-// The mode that the move names.
-pub fn Move.target(self) -> Text? {
-  match self {
-    :to(mode) | :open(mode) => mode
-  }
-}
 
 pub data Binding {
   press: Press,

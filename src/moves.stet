@@ -2,9 +2,9 @@
 //
 // There are endless presses, but a binding that any press fires is also fired by its own press. So
 // trying each binding's own press covers them all.
-import ./bindings { Move }
 import ./controls { Controls, Trial }
 import ./keymap { Keymap }
+import ./positions { Move }
 import ./presses { Press }
 import ./profiles { Model }
 import ./search { Switch }

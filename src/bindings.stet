@@ -34,20 +34,20 @@ pub fn Binding.applies_in(self, mode: Text) -> Bool {
 
 pub fn Binding.describe(self) -> Text { "{@press.describe()} ({@place.describe()})" }
 
-const move_keys: List<Keyword> = [:to, :open]
+const move_keys: List<Keyword> = [:to, :open, :back]
 
 // Reads a line that has "tap" or "hold".
 pub fn Binding.parse(options: Options, place: Place) -> Binding {
   if options.has(:tap) {
-    options.allow_only(:tap, [:in_modes, :action, :to, :open, :reserved])
+    options.allow_only(:tap, [:in_modes, :action, :to, :open, :back, :reserved])
   } else {
-    options.allow_only(:hold, [:ms, :in_modes, :action, :to, :open, :reserved])
+    options.allow_only(:hold, [:ms, :in_modes, :action, :to, :open, :back, :reserved])
   }
 
   moves = move_keys.filter(key => options.has(key))
   if moves is [first, second, ..] { fail mistake(second, "doesn't go with \"{first.word}\"") }
   if moves.is_empty() and not options.has(:action) {
-    fail Mistake { message: `a binding needs "do", "to" or "open"` }
+    fail Mistake { message: `a binding needs "do", "to", "open" or "back"` }
   }
 
   // Otherwise a game could get around it by switching to another mode.
@@ -68,5 +68,5 @@ pub fn Binding.parse(options: Options, place: Place) -> Binding {
 fn parse_move(options: Options) -> Move? {
   if options.has(:to) { return :to(options.name(:to)) }
   if options.has(:open) { return :open(options.name(:open)) }
-  none
+  if options.has(:back) { :back } else { none }
 }

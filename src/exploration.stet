@@ -1,13 +1,21 @@
-// The modes that a player can reach on one model, and which of them lead on to the system menu.
+// The spots that a player can reach on one model, and which of them lead on to the system menu.
 import ./controls { Controls }
 import ./keymap { Keymap }
-import ./moves { all_switches, are_real, cover, is_entered, only_live_entries_fire }
+import ./moves { Switch, all_switches, are_real, cover, is_entered }
+import ./positions { Position }
 import ./presses { Press }
 import ./profiles { Model }
-import ./search { Switch, Visit, is_closed, is_tree, search }
+import ./search { Visit, is_closed, is_tree, search }
+import ./spots { Spot, Step, all_steps, are_the_steps, spots_in }
 
-// The model can make these presses, and they take a player from one mode to the other.
-pub spec fn leads(keymap: Keymap, model: Model, from: Text, presses: [Press], to: Text) -> Bool {
+// The model can make these presses, and they take a player from one position to the other.
+pub spec fn leads(
+  keymap: Keymap,
+  model: Model,
+  from: Position,
+  presses: [Press],
+  to: Position,
+) -> Bool {
   every press in presses { model.can_make(press) } and keymap.follow(from, presses) == to
 }
 
@@ -16,98 +24,113 @@ pub type Exploration {
   pub readonly model: Model,
   pub readonly controls: Controls,
   switches: List<Switch>,
-  from_start: Map<Text, Visit>,
-  to_menu: Map<Text, Visit>,  // A search from the menu, with each switch reversed.
+  with_way: Set<Spot>,
+  from_start: Map<Spot, Visit>,
+
+  // What the two searches were given, and what the one from the ends found.
+  forward: ProofOnly<List<Step>>,
+  backward: ProofOnly<List<Step>>,
+  ends: ProofOnly<List<Spot>>,
+  to_ends: ProofOnly<Map<Spot, Visit>>,
 }
   claim @controls.keymap == @keymap and @controls.model == @model
   claim are_real(@switches, @keymap, @model)
   claim every mode: Text {
     if is_entered(@keymap, mode) { cover(@switches, @keymap, @model, mode) }
   }
-  claim is_tree(@from_start, @switches, @keymap.start) and is_closed(@from_start, @switches)
-  claim is_tree(@to_menu, @switches.map(switch => switch.reversed()), @keymap.menu)
-  claim is_closed(@to_menu, @switches.map(switch => switch.reversed()))
+  claim are_the_ends(@ends, @keymap, @switches)
+  claim are_the_steps(@backward.map(step => step.reversed()), @switches, Set())
+  claim is_tree(@to_ends, @backward, @ends) and is_closed(@to_ends, @backward)
+  claim every spot: Spot { @with_way.has(spot) == @to_ends.has(spot) }
+  claim are_the_steps(@forward, @switches, @with_way)
+  claim is_tree(@from_start, @forward, [Spot { mode: @keymap.start }])
+  claim is_closed(@from_start, @forward)
 
 pub fn Exploration.new(keymap: Keymap, model: Model) -> Exploration {
   claim result.keymap == keymap and result.model == model
 
   controls = Controls.new(keymap, model)
   switches = all_switches(controls)
-  from_start = search(switches, keymap.start)
-  to_menu = search(switches.map(switch => switch.reversed()), keymap.menu)
-  Exploration { keymap, model, controls, switches, from_start, to_menu }
+
+  // A way on needn't come back from a mode that it opens, so this search can do without knowing
+  // which openers have one.
+  backward = all_steps(switches, Set()).map(step => step.reversed())
+  ends = find_ends(keymap, switches)
+  to_ends = search(backward, ends)
+  with_way = Set.of(to_ends.keys())
+
+  forward = all_steps(switches, with_way)
+  from_start = search(forward, [Spot { mode: keymap.start }])
+  Exploration {
+    keymap,
+    model,
+    controls,
+    switches,
+    with_way,
+    from_start,
+    forward: proof_only(forward),
+    backward: proof_only(backward),
+    ends: proof_only(ends),
+    to_ends: proof_only(to_ends),
+  }
 }
 
-pub fn Exploration.reaches(self, mode: Text) -> Bool { @from_start.has(mode) }
+// A search for a way on can stop in the menu, or where a press goes back to an opener that has one.
+spec fn are_the_ends(ends: [Spot], keymap: Keymap, switches: [Switch]) -> Bool {
+  every spot: Spot {
+    ends.has(spot)
+      == (spot.mode == keymap.menu
+        or (spot.opener_has_way
+          and any switch in switches { switch.from == spot.mode and switch.move is :back }))
+  }
+}
+
+fn find_ends(keymap: Keymap, switches: [Switch]) -> List<Spot> {
+  claim are_the_ends(result, keymap, switches)
+
+  backs = switches.filter(switch => switch.move is :back)
+  spots_in(keymap.menu) + backs.map(switch => Spot { mode: switch.from, opener_has_way: true })
+}
+
+pub fn Exploration.visits(self, spot: Spot) -> Bool { @from_start.has(spot) }
+
+pub fn Exploration.has_way(self, spot: Spot) -> Bool { @with_way.has(spot) }
+
+pub fn Exploration.reaches(self, mode: Text) -> Bool { spots_in(mode).any(spot => @visits(spot)) }
+
+// Nearest first.
+pub fn Exploration.visited_spots(self) -> List<Spot> {
+  claim every spot: Spot { result.has(spot) == @visits(spot) }
+
+  @from_start.keys()
+}
 
 // Nearest first.
 pub fn Exploration.reachable_modes(self) -> List<Text> {
   claim every mode: Text { result.has(mode) == @reaches(mode) }
 
-  @from_start.keys()
+  Set.of(@visited_spots().map(spot => spot.mode)).into_list()
 }
 
-pub fn Exploration.has_way_to_menu(self, mode: Text) -> Bool { @to_menu.has(mode) }
+// The spot that stands for a position.
+pub spec fn Exploration.spot_of(self, position: Position) -> Spot {
+  claim result.mode == position.mode
 
-// Returns the fewest presses that take a player from the start to this mode.
-pub fn Exploration.route_to(self, mode: Text) -> List<Press> {
-  require @reaches(mode)
-  claim leads(@keymap, @model, @keymap.start, result, mode)
+  opener = position.opener else return Spot { mode: position.mode }
+  Spot { mode: position.mode, opener_has_way: @has_way(@spot_of(opener.value)) }
+}
 
-  var backward = List<Press>(), current = mode
-  while @from_start[current].by is some(switch) {
-    invariant @reaches(current) and leads(@keymap, @model, current, backward.reversed(), mode)
+// Returns the fewest presses that take a player from the start to this spot.
+pub fn Exploration.route_to(self, spot: Spot) -> List<Press> {
+  require @visits(spot)
+  claim every press in result { @model.can_make(press) }
+  claim @spot_of(@keymap.follow(@keymap.beginning(), result)) == spot
 
-    proof follow_first(@keymap, switch.from, switch.press, backward.reversed())
-    prove (backward + [switch.press]).reversed() == [switch.press] + backward.reversed()
-    backward.push(switch.press)
-    current = switch.from
+  var backward = List<Press>(), current = spot
+  while @from_start[current].by is some(step) {
+    backward.push(step.press.value)
+    current = step.from
   }
 
   backward.reversed()
-}
-
-proof fn follow_first(keymap: Keymap, mode: Text, first: Press, rest: [Press]) {
-  claim keymap.follow(mode, [first] + rest) == keymap.follow(keymap.after(mode, first), rest)
-
-  if rest.size > 0 { follow_first(keymap, mode, first, rest[..rest.size - 1]) }
-}
-
-// The searches miss nothing: presses from a mode that was reached only lead to others that were,
-// and they can't open a way to the menu where none was found.
-pub proof fn nothing_is_missed(found: Exploration, from: Text, presses: [Press], to: Text) {
-  require found.reaches(from), leads(found.keymap, found.model, from, presses, to)
-  claim found.reaches(to)
-  claim if to == found.keymap.menu or found.has_way_to_menu(to) { found.has_way_to_menu(from) }
-
-  if presses.last() is some(last) {
-    earlier = presses[..presses.size - 1]
-    before = found.keymap.follow(from, earlier)
-    nothing_is_missed(found, from, earlier, before)
-    only_live_entries_fire(found.keymap, found.model, before, last)
-    prove to == before or any switch in found.switches { switch.from == before and switch.to == to }
-  }
-}
-
-// The presses that show that a way to the menu is real.
-pub spec fn Exploration.way_to_menu(self, mode: Text) -> [Press] {
-  require @has_way_to_menu(mode)
-  claim leads(@keymap, @model, mode, result, @keymap.menu)
-  claim every press in result { press.is_easy() }
-  decreases @to_menu[mode].distance
-
-  reversed = @to_menu[mode].by else return []
-  rest = @way_to_menu(reversed.from)
-  proof follow_first(@keymap, mode, reversed.press, rest)
-  [reversed.press] + rest
-}
-
-// The presses that show that a mode which was reached really can be.
-pub spec fn Exploration.way_from_start(self, mode: Text) -> [Press] {
-  require @reaches(mode)
-  claim leads(@keymap, @model, @keymap.start, result, mode)
-  decreases @from_start[mode].distance
-
-  switch = @from_start[mode].by else return []
-  @way_from_start(switch.from) + [switch.press]
 }

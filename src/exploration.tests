@@ -10,7 +10,7 @@ const vehicles: List<Text> = [
 ]
 
 fn route(model: Model, mode: Text) -> List<Text> {
-  Exploration.new(layered(vehicles), model).route_to(mode).map(press => press.describe())
+  Exploration.new(layered(vehicles), model).route_to(Spot { mode }).map(press => press.describe())
 }
 
 test "a route is the shortest that the model's buttons allow" {
@@ -26,6 +26,6 @@ test "a mode behind a missing button isn't reached" {
 }
 
 test "the way to the menu may go through other modes" {
-  expect Exploration.new(layered(vehicles), pro()).has_way_to_menu("car")
-  expect not Exploration.new(layered(vehicles), lite()).has_way_to_menu("car")
+  expect Exploration.new(layered(vehicles), pro()).has_way(Spot { mode: "car" })
+  expect not Exploration.new(layered(vehicles), lite()).has_way(Spot { mode: "car" })
 }

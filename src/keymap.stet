@@ -1,5 +1,6 @@
 // A game's profile laid over the device's defaults. This module defines what a press does.
 import ./bindings { Binding }
+import ./positions { Move, Position }
 import ./presses { Press }
 import ./profiles { Device, Game }
 import ./reserved { no_reserved_is_masked, reserved_among }
@@ -117,26 +118,31 @@ pub fn Keymap.fired(self, mode: Text, press: Press) -> Int? {
   @entries.find_where(entry => @applies(entry, mode) and press.includes(entry.binding.press))
 }
 
-// The mode that a player is in after one press.
-pub fn Keymap.after(self, mode: Text, press: Press) -> Text {
-  claim if @fired(mode, press) is some(at) and @entries[at].binding.move?.target() is some(to) {
-    result == to
+// The move of the binding that a press fires.
+pub fn Keymap.move_for(self, mode: Text, press: Press) -> Move? {
+  @entries[try @fired(mode, press)].binding.move
+}
+
+// Where a player is after one press.
+pub fn Keymap.after(self, position: Position, press: Press) -> Position {
+  claim if @fired(position.mode, press) is some(at) and @entries[at].binding.move is some(move) {
+    result == position.after(move)
   } else {
-    result == mode
+    result == position
   }
 
-  position = @fired(mode, press) else return mode
-  @entries[position].binding.move?.target() else mode
+  move = @move_for(position.mode, press) else return position
+  position.after(move)
 }
 
-// The mode that a player is in after a sequence of presses.
-pub spec fn Keymap.follow(self, mode: Text, presses: [Press]) -> Text {
-  require mode.size <= Size.max_items()  // As any Text in the code is.
-  claim result.size <= Size.max_items()
-
-  last = presses.last() else return mode
-  @after(@follow(mode, presses[..presses.size - 1]), last)
+// Where a player is after a sequence of presses.
+pub spec fn Keymap.follow(self, position: Position, presses: [Press]) -> Position {
+  last = presses.last() else return position
+  @after(@follow(position, presses[..presses.size - 1]), last)
 }
+
+// The player starts with nothing remembered.
+pub spec fn Keymap.beginning(self) -> Position { Position { mode: @start } }
 
 // A press that makes a reserved combination fires the first such binding in the device's file,
 // whatever the game and the mode.
@@ -195,5 +201,9 @@ pub proof fn menu_is_left_alone(device: Device, game: Game, press: Press) {
   spec layered = Keymap.new(device, game)
   spec bare = Keymap.new(device, Game {})
   claim layered.binding_for(device.menu, press) == bare.binding_for(device.menu, press)
-  claim layered.after(device.menu, press) == bare.after(device.menu, press)
+  claim every position: Position {
+    if position.mode == device.menu {
+      layered.after(position, press) == bare.after(position, press)
+    }
+  }
 }

@@ -7,8 +7,8 @@ fn Keymap.action(self, mode: Text, line: Str) -> Text? {
 test "a game keeps the defaults that it doesn't replace" {
   keymap = Keymap.new(device(), game(["in=play,tap=home,do=map"]))
   expect keymap.action("play", "tap=home") == "map"
-  expect keymap.after("play", press("tap=home")) == "play"
-  expect keymap.after("system", press("tap=b")) == "play"
+  expect keymap.after(Position { mode: "play" }, press("tap=home")) == Position { mode: "play" }
+  expect keymap.after(Position { mode: "system" }, press("tap=b")) == Position { mode: "play" }
   expect keymap.fired("play", press("tap=b")) is none
 }
 
@@ -21,7 +21,7 @@ test "a game's plain binding stays out of the menu, even if the player starts th
   keymap = Keymap.new(device(), game([start, "tap=a,do=jump", "tap=b,do=duck"]))
   expect keymap.action("play", "tap=a") == "jump" and keymap.action("play", "tap=b") == "duck"
   expect keymap.fired("system", press("tap=a")) is none
-  expect keymap.after("system", press("tap=b")) == "play"
+  expect keymap.after(Position { mode: "system" }, press("tap=b")) == Position { mode: "play" }
 }
 
 test "the menu still has the device's plain bindings, and a game's that name it" {

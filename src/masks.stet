@@ -5,7 +5,7 @@ import ./keymap { Entry, Keymap }
 import ./moves { only_live_entries_fire }
 import ./presses { Press }
 import ./profiles { Model }
-import ./traps { can_get, searches_are_exact }
+import ./traps { can_enter, searches_are_exact }
 
 // `masked` and `by` are positions in the keymap's entries.
 pub data Mask { mode: Text, masked: Int, by: Int }
@@ -41,12 +41,10 @@ spec fn Mask.is_true(self, keymap: Keymap, model: Model) -> Bool {
 // The list has just the masks that are due in the modes that a player can get to.
 pub spec fn are_the_masks(masks: [Mask], keymap: Keymap, model: Model) -> Bool {
   every mask in masks {
-    mask.is_true(keymap, model) and can_get(keymap, model, keymap.start, mask.mode)
+    mask.is_true(keymap, model) and can_enter(keymap, model, mask.mode)
   }
     and every mask: Mask {
-      if mask.is_due(keymap, model) and can_get(keymap, model, keymap.start, mask.mode) {
-        masks.has(mask)
-      }
+      if mask.is_due(keymap, model) and can_enter(keymap, model, mask.mode) { masks.has(mask) }
     }
 }
 

@@ -7,7 +7,9 @@ import ./keymap { Keymap }
 import ./positions { Move }
 import ./presses { Press }
 import ./profiles { Model }
-import ./search { Switch }
+
+// In this mode, this press makes this move.
+pub data Switch { from: Text, press: Frozen<Press>, move: Move }
 
 // The entry at this position is fired by its own press, which the model can make.
 pub spec fn is_live(keymap: Keymap, model: Model, mode: Text, at: Int) -> Bool {
@@ -58,16 +60,16 @@ fn entered_modes(keymap: Keymap) -> List<Text> {
 pub spec fn are_real(switches: [Switch], keymap: Keymap, model: Model) -> Bool {
   every switch in switches {
     switch.press.is_easy()
-      and model.can_make(switch.press)
-      and keymap.after(switch.from, switch.press) == switch.to
+      and model.can_make(switch.press.value)
+      and keymap.move_for(switch.from, switch.press.value) == switch.move
   }
 }
 
 // There's a switch for each live entry that switches from this mode.
 pub spec fn cover(switches: [Switch], keymap: Keymap, model: Model, mode: Text) -> Bool {
   every at, entry in keymap.entries {
-    if is_live(keymap, model, mode, at) and entry.binding.move?.target() is some(to) {
-      any switch in switches { switch.from == mode and switch.to == to }
+    if is_live(keymap, model, mode, at) and entry.binding.move is some(move) {
+      any switch in switches { switch.from == mode and switch.move == move }
     }
   }
 }
@@ -95,9 +97,8 @@ pub fn switches_from(controls: Controls, mode: Text) -> List<Switch> {
   for at in live_entries(controls, mode) {
     binding = controls.keymap.entries[at].binding
     move = binding.move else continue
-    to = move.target() else continue
     if made.add(move) {
-      switches.push(Switch { from: mode, press: binding.press, to })
+      switches.push(Switch { from: mode, press: Frozen.of(binding.press), move })
     }
   }
 

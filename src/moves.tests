@@ -2,7 +2,7 @@ import ./samples { layered, lite, pro }
 
 fn switches_of(lines: [Text], model: Model) -> List<Text> {
   all_switches(Controls.new(layered(lines), model))
-    .map(switch => "{switch.from}, {switch.press.describe()}, {switch.to}")
+    .map(switch => "{switch.from}, {switch.press.describe()}, {switch.move.target() else "back"}")
     .sorted()
 }
 

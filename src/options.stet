@@ -18,6 +18,7 @@ pub table Keyword | word: Text | needs_value: Bool {
   action          | "do"       | true
   to              | "to"       | true
   open            | "open"     | true
+  back            | "back"     | false
   reserved        | "reserved" | false
 }
 

@@ -82,7 +82,7 @@ test "a misspelled name is found in either file, wherever it is in a list" {
 
 test "a model or a mode can't have another kind of line's keys" {
   (kind, line) = each(("model", "model=mini,buttons=a"), ("mode", "mode=car"))
-  option = each("ms=9", "in=play", "do=jump", "to=play", "open=play", "reserved")
+  option = each("ms=9", "in=play", "do=jump", "to=play", "open=play", "back", "reserved")
   expect device_errors("{device_text}\n{line},{option}")
     == ["device:8: \"{option.cut('=').0}\" doesn't go with \"{kind}\""]
 }

@@ -1,65 +1,62 @@
-// A breadth-first search over mode switches.
+// A breadth-first search over the steps between spots.
 import ./presses { Press }
+import ./spots { Spot, Step }
 
-pub data Switch { from: Text, press: Press, to: Text }
+// How the search first came to a spot. Only a root has no step.
+pub data Visit { distance: Size, by: Step? }
 
-pub fn Switch.reversed(self) -> Switch { Switch { from: @to, press: @press, to: @from } }
-
-// How the search first came to a mode. Only the root has no switch.
-pub data Visit { distance: Size, by: Switch? }
-
-// Every visited mode but the root was entered by a switch from one that's nearer to the root.
-pub spec fn is_tree(visits: Map<Text, Visit>, switches: [Switch], root: Text) -> Bool {
-  visits.has(root) and every mode, visit in visits {
+// Every visited spot but the roots was entered by a step from one that's nearer to them.
+pub spec fn is_tree(visits: Map<Spot, Visit>, steps: [Step], roots: [Spot]) -> Bool {
+  every root in roots { visits.has(root) } and every spot, visit in visits {
     match visit.by {
-      none => mode == root
-      some(switch) => switches.has(switch)
-        and switch.to == mode
-        and visits.get(switch.from) is some(earlier)
+      none => roots.has(spot)
+      some(step) => steps.has(step)
+        and step.to == spot
+        and visits.get(step.from) is some(earlier)
         and earlier.distance < visit.distance
     }
   }
 }
 
-// No switch leads from a visited mode to one that wasn't.
-pub spec fn is_closed(visits: Map<Text, Visit>, switches: [Switch]) -> Bool {
-  every switch in switches {
-    if visits.has(switch.from) { visits.has(switch.to) }
+// No step leads from a visited spot to one that wasn't.
+pub spec fn is_closed(visits: Map<Spot, Visit>, steps: [Step]) -> Bool {
+  every step in steps {
+    if visits.has(step.from) { visits.has(step.to) }
   }
 }
 
-// Returns the modes that the switches lead to from `root`, nearest first.
-pub fn search(switches: [Switch], root: Text) -> Map<Text, Visit> {
-  claim is_tree(result, switches, root)
-  claim is_closed(result, switches)
+// Returns the spots that the steps lead to from `roots`, nearest first.
+pub fn search(steps: [Step], roots: [Spot]) -> Map<Spot, Visit> {
+  claim is_tree(result, steps, roots)
+  claim is_closed(result, steps)
 
-  exits = by_origin(switches)
-  var visits = Map<Text, Visit>(), queue: List<Text> = [root], done = 0
-  visits[root] = Visit { distance: 0, by: none }
+  exits = by_origin(steps)
+  var visits = Map.of(roots, root => (root, Visit { distance: 0, by: none }))
+  var queue = visits.keys(), done = 0
   while done < queue.size {
-    invariant is_tree(visits, switches, root)
+    invariant is_tree(visits, steps, roots)
     invariant every queued in queue { visits.has(queued) }
-    invariant every switch in switches {
-      if visits.has(switch.from) { visits.has(switch.to) or queue[done..].has(switch.from) }
+    invariant every step in steps {
+      if visits.has(step.from) { visits.has(step.to) or queue[done..].has(step.from) }
     }
 
-    mode = copy queue[done]
-    distance = visits[mode].distance + 1
-    leaving = exits.get(mode) else []
-    for at, switch in leaving {
-      invariant is_tree(visits, switches, root)
-      invariant visits.get(mode) is some(visit) and visit.distance < distance
-      invariant done < queue.size and queue[done] == mode
+    spot = copy queue[done]
+    distance = visits[spot].distance + 1
+    leaving = exits.get(spot) else []
+    for at, step in leaving {
+      invariant is_tree(visits, steps, roots)
+      invariant visits.get(spot) is some(visit) and visit.distance < distance
+      invariant done < queue.size and queue[done] == spot
       invariant every queued in queue { visits.has(queued) }
-      invariant every other in switches {
+      invariant every other in steps {
         if visits.has(other.from) { visits.has(other.to) or queue[done..].has(other.from) }
       }
 
       invariant every followed in leaving[..at] { visits.has(followed.to) }
 
-      if visits.has(switch.to) { continue }
-      visits[switch.to] = Visit { distance, by: switch }
-      queue.push(switch.to)
+      if visits.has(step.to) { continue }
+      visits[step.to] = Visit { distance, by: step }
+      queue.push(step.to)
     }
 
     done += 1
@@ -68,11 +65,11 @@ pub fn search(switches: [Switch], root: Text) -> Map<Text, Visit> {
   visits
 }
 
-fn by_origin(switches: [Switch]) -> Map<Text, List<Switch>> {
-  claim every switch in switches { result.get(switch.from) is some(group) and group.has(switch) }
-  claim every mode, group in result {
-    every switch in group { switch.from == mode and switches.has(switch) }
+fn by_origin(steps: [Step]) -> Map<Spot, List<Step>> {
+  claim every step in steps { result.get(step.from) is some(group) and group.has(step) }
+  claim every spot, group in result {
+    every step in group { step.from == spot and steps.has(step) }
   }
 
-  switches.group_by(switch => switch.from)
+  steps.group_by(step => step.from)
 }

@@ -1,8 +1,11 @@
-// "ab" is a switch from mode a to mode b.
-fn distances(pairs: [Text], root: Text) -> Text {
-  switches =
-    pairs.map(pair => Switch { from: pair[..1], press: Press { buttons: [] }, to: pair[1..] })
-  search(switches, root).map((mode, visit) => "{mode}{visit.distance}").join(" ")
+// "ab" is a step from mode a to mode b.
+fn distances(pairs: [Text], roots: Text) -> Text {
+  press = Frozen.of(Press { buttons: [] })
+  steps =
+    pairs.map(pair => Step { from: Spot { mode: pair[..1] }, press, to: Spot { mode: pair[1..] } })
+  search(steps, roots.words().map(mode => Spot { mode }))
+    .map((spot, visit) => "{spot.mode}{visit.distance}")
+    .join(" ")
 }
 
 test "modes are visited nearest first" {
@@ -11,4 +14,8 @@ test "modes are visited nearest first" {
 
 test "a cycle is visited once" { expect distances(["aa", "ab", "ba", "ab"], "a") == "a0 b1" }
 
-test "a switch goes only one way" { expect distances(["ab", "cd"], "b") == "b0" }
+test "a step goes only one way" { expect distances(["ab", "cd"], "b") == "b0" }
+
+test "a distance is from the nearest root" {
+  expect distances(["ab", "bc", "cd", "ed"], "a e a") == "a0 e0 b1 d1 c2"
+}

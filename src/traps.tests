@@ -35,3 +35,25 @@ test "a mode that's opened can be a trap, and the menu can be opened too" {
   expect traps(lines, lite()) == ["car: tap a"]
   expect traps(lines, pro()).is_empty()
 }
+
+test "going back is a way to the menu only if the opener has one" {
+  lines: List<Text> = ["mode=car", "mode=help", "in=play+car,tap=a,open=help", "in=help,tap=b,back"]
+  expect traps(lines, pro()).is_empty()
+  expect traps(lines + ["in=play,tap=l1,to=car"], pro()) == ["car: tap l1", "help: tap l1, tap a"]
+}
+
+test "with nothing remembered, going back is no way out" {
+  expect traps(["mode=help", "tap=a,to=help", "tap=b,back"], pro()) == ["help: tap a"]
+}
+
+test "going back from a mode that was opened doesn't close its opener" {
+  lines: List<Text> = [
+    "mode=car", "mode=help", "in=play,tap=a,open=car", "tap=a,open=help", "in=help,tap=b,back",
+  ]
+  expect traps(lines, pro()) == ["car: tap a", "help: tap a, tap a"]
+}
+
+test "a mode that's a trap with any opener is listed once, by its shortest route" {
+  lines: List<Text> = ["mode=car", "tap=a,open=car", "tap=b,to=car"]
+  expect traps(lines, pro()) == ["car: tap a"]
+}

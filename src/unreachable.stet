@@ -6,7 +6,7 @@ import ./keymap { Entry, Keymap }
 import ./moves { is_live, live_entries, only_live_entries_fire }
 import ./presses { Press }
 import ./profiles { Model }
-import ./traps { can_get, searches_are_exact }
+import ./traps { can_enter, searches_are_exact }
 
 pub type Obstacle = missing_buttons(List<Text>) | mode_unreachable | press_taken(Binding)
 
@@ -16,7 +16,7 @@ pub data LostAction { action: Text, entry: Entry, obstacle: Obstacle }
 // No press does the action, in any mode that a player can get to.
 pub spec fn is_never_done(keymap: Keymap, model: Model, action: Text) -> Bool {
   every mode: Text, press: Press {
-    if can_get(keymap, model, keymap.start, mode)
+    if can_enter(keymap, model, mode)
         and model.can_make(press)
         and keymap.fired(mode, press) is some(at) {
       keymap.entries[at].binding.action != action
@@ -32,11 +32,11 @@ spec fn Obstacle.is_true(self, keymap: Keymap, model: Model, entry: Entry) -> Bo
       binding.press.buttons.has(button) and not model.buttons.has(button)
     }
     :mode_unreachable => every mode: Text {
-      if keymap.covers(entry, mode) { not can_get(keymap, model, keymap.start, mode) }
+      if keymap.covers(entry, mode) { not can_enter(keymap, model, mode) }
     }
     :press_taken(winner) => model.can_make(binding.press) and any mode: Text {
       keymap.covers(entry, mode)
-        and can_get(keymap, model, keymap.start, mode)
+        and can_enter(keymap, model, mode)
         and keymap.fired(mode, binding.press) is some(at)
         and keymap.entries[at].binding == winner
     }
@@ -167,8 +167,8 @@ fn obstacle_to(found: Exploration, reached: [Text], entry: Entry) -> Obstacle {
 // The list has just those of the declared modes that no presses lead to.
 pub spec fn are_the_lost_modes(list: [Text], keymap: Keymap, model: Model) -> Bool {
   every mode in list {
-    keymap.modes.has(mode) and not can_get(keymap, model, keymap.start, mode)
-  } and every mode in keymap.modes { list.has(mode) or can_get(keymap, model, keymap.start, mode) }
+    keymap.modes.has(mode) and not can_enter(keymap, model, mode)
+  } and every mode in keymap.modes { list.has(mode) or can_enter(keymap, model, mode) }
 }
 
 pub fn find_lost_modes(found: Exploration) -> List<Text> {

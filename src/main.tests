@@ -233,9 +233,7 @@ const handheld = """
   """
 
 fn check_on_handheld(game: [Text], more_defaults: [Text] = []) -> CommandResult {
-  write_file("dev", handheld + more_defaults.join("\n"))
-  write_file("game", game.join("\n"))
-  run_command("dev game")
+  check_with(handheld + more_defaults.join("\n"), game)
 }
 
 fn refusal(message: Str) -> CommandResult { CommandResult { exit_code: 2, stderr: "{message}\n" } }
@@ -325,6 +323,204 @@ test "a plain binding is no way from the menu into a trap" with scenarios {
       == CommandResult {
         stdout: "game: PASS\n  model lite:\n    warning: mode photo is unreachable\n",
       }
+  })
+}
+
+// A device whose menu is opened, and closes to where the player was.
+const one_model = """
+  model=lite,buttons=a+b+x+y+select+home
+  mode=play,start
+  mode=system,menu
+  in=play,tap=home,open=system
+  in=system,tap=b,back
+  """
+
+const two_models = "{one_model}\nmodel=pro,buttons=a+b+x+y+select+home+l4"
+
+fn check_with(device: Str, game: [Text]) -> CommandResult {
+  write_file("dev", device)
+  write_file("game", game.join("\n"))
+  run_command("dev game")
+}
+
+test "back returns to where a mode was opened, even after a switch" with scenarios {
+  game: List<Text> = [
+    "mode=pause",
+    "mode=video",
+    "mode=audio",
+    "in=play,tap=select,open=pause",
+    "in=pause,tap=a,open=video",
+    "in=video,tap=x,to=audio",
+    "in=pause+audio,tap=b,back",
+  ]
+
+  with_tool(() => {
+    expect check_with(two_models, game) == CommandResult {
+      stdout: """
+        game: PASS
+          model lite: ok
+          model pro: ok
+
+        """,
+    }
+  })
+}
+
+test "help is a trap if it closes to one" with scenarios {
+  game: List<Text> = [
+    "mode=photo",
+    "mode=help",
+    "in=play,tap=select,to=photo",
+    "in=photo,tap=l4,to=play",
+    "in=play+photo,tap=y,open=help",
+    "in=help,tap=b,back",
+  ]
+
+  with_tool(() => {
+    expect check_with(two_models, game) == CommandResult {
+      exit_code: 1,
+      stdout: """
+        game: FAIL
+          model lite:
+            error: mode photo is a trap, with no way to the system menu
+              to get there: tap select
+            error: mode help is a trap when entered this way, with no way to the system menu
+              to get there: tap select, tap y
+          model pro: ok
+
+        """,
+    }
+  })
+}
+
+test "a mode is a trap if it's entered with nothing remembered" with scenarios {
+  game: List<Text> = [
+    "mode=shop",
+    "mode=stock",
+    "mode=hall",
+    "in=play,tap=x,open=shop",
+    "in=shop,tap=y,to=stock",
+    "in=stock,tap=b,back",
+    "in=play,tap=a,to=hall",
+    "in=hall,tap=home,open=system",
+    "in=hall,hold=x,ms=800,to=shop",
+  ]
+
+  with_tool(() => {
+    expect check_with(one_model, game) == CommandResult {
+      exit_code: 1,
+      stdout: """
+        game: FAIL
+          model lite:
+            error: mode shop is a trap when entered this way, with no way to the system menu
+              to get there: tap a, hold x 800ms
+            error: mode stock is a trap when entered this way, with no way to the system menu
+              to get there: tap a, hold x 800ms, tap y
+
+        """,
+    }
+  })
+}
+
+test "modes that open one another in a circle are traps at any depth" with scenarios {
+  game: List<Text> = [
+    "mode=title,start",
+    "mode=map",
+    "mode=bag",
+    "in=title+bag,tap=x,open=map",
+    "in=map,tap=y,open=bag",
+    "tap=b,do=cancel,back",
+    "in=title,tap=l4,to=play",
+  ]
+
+  with_tool(() => {
+    expect check_with(two_models, game) == CommandResult {
+      exit_code: 1,
+      stdout: """
+        game: FAIL
+          model lite:
+            error: mode title is a trap, with no way to the system menu
+              the player starts there
+            error: mode map is a trap, with no way to the system menu
+              to get there: tap x
+            error: mode bag is a trap, with no way to the system menu
+              to get there: tap x, tap y
+            warning: mode play is unreachable
+            warning: mode system is unreachable
+          model pro: ok
+
+        """,
+    }
+  })
+}
+
+test "opening the current mode gives no way back, and back still takes its press" with scenarios {
+  game: List<Text> = [
+    "mode=lobby,start",
+    "in=lobby,tap=x,open=lobby",
+    "in=lobby,tap=b,do=cancel,back",
+    "in=lobby,tap=a+b,to=play",
+  ]
+
+  with_tool(() => {
+    expect check_with(one_model, game) == CommandResult {
+      exit_code: 1,
+      stdout: """
+        game: FAIL
+          model lite:
+            error: mode lobby is a trap, with no way to the system menu
+              the player starts there
+            warning: tap a+b (game:4) is masked by tap b (game:3) in lobby
+            warning: mode play is unreachable
+            warning: mode system is unreachable
+
+        """,
+    }
+  })
+}
+
+test "a trap's route may open the same mode twice" with scenarios {
+  game: List<Text> = [
+    "mode=pause",
+    "mode=vault",
+    "mode=help",
+    "in=play+vault,tap=select,open=pause",
+    "in=pause,tap=y,open=help",
+    "in=pause+help,tap=b,back",
+    "in=help,hold=a+x,open=vault",
+  ]
+
+  with_tool(() => {
+    expect check_with(one_model, game) == CommandResult {
+      exit_code: 1,
+      stdout: """
+        game: FAIL
+          model lite:
+            error: mode vault is a trap, with no way to the system menu
+              to get there: tap select, tap y, hold a+x 500ms
+            error: mode pause is a trap when entered this way, with no way to the system menu
+              to get there: tap select, tap y, hold a+x 500ms, tap select
+            error: mode help is a trap when entered this way, with no way to the system menu
+              to get there: tap select, tap y, hold a+x 500ms, tap select, tap y
+
+        """,
+    }
+  })
+}
+
+test "a reserved binding may open the menu, and a bad line is refused as usual" with scenarios {
+  with_tool(() => {
+    write_file(
+      "dev",
+      one_model.replace("in=play,tap=home,open=system", "tap=home,open=system,reserved"),
+    )
+    write_file("bad", "tap=a,back,to=play")
+    write_file("game", "mode=movie\nin=play,tap=a,to=movie")
+    expect run_command("dev bad game") == CommandResult {
+      exit_code: 2,
+      stdout: "game: PASS\n  model lite: ok\n",
+      stderr: "bad:1: \"back\" doesn't go with \"to\"\n",
+    }
   })
 }
 

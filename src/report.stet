@@ -24,7 +24,7 @@ pub fn describe(file: Str, verdict: Verdict) -> Text {
 fn finding_lines(keymap: Keymap, findings: Findings) -> List<Text> {
   var lines = List<Text>()
   for trap in findings.traps {
-    lines.push("error: mode {trap.mode} is a trap, with no way to the system menu")
+    lines.push("error: mode {trap.mode} is a trap{way_in(trap)}, with no way to the system menu")
     lines.push(directions(trap))
   }
 
@@ -55,6 +55,10 @@ fn mask_lines(keymap: Keymap, masks: [Mask]) -> List<Text> {
     winner = keymap.entries[by].binding.describe()
     "warning: {loser} is masked by {winner} in {group.map(mask => mask.mode).join(", ")}"
   })
+}
+
+fn way_in(route: Route) -> Str {
+  if route.depends_on_way_in { " when entered this way" } else { "" }
 }
 
 fn directions(route: Route) -> Text {

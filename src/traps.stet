@@ -5,10 +5,14 @@ import ./moves { switches_from }
 import ./positions { Position }
 import ./presses { Press }
 import ./profiles { Model }
-import ./spots { Spot }
+import ./spots { Spot, spots_in }
 
-// The presses that lead from the start to a mode.
-pub data Route { presses: List<Press>, mode: Text }
+// The presses that lead from the start to a mode, and leave the player stuck there.
+pub data Route {
+  presses: List<Press>,
+  mode: Text,
+  depends_on_way_in: Bool = false,  // Other presses lead to this mode, and don't.
+}
 
 // Any number of presses, even more than a list in the code could hold.
 pub spec data Play { presses: List<Press> }
@@ -55,12 +59,20 @@ pub spec fn is_easily_safe(keymap: Keymap, model: Model) -> Bool {
   }
 }
 
+// Some presses put the player in this mode with a way to the menu.
+spec fn has_good_way_in(keymap: Keymap, model: Model, mode: Text) -> Bool {
+  any position: Position {
+    position.mode == mode and can_get(keymap, model, position) and has_way(keymap, model, position)
+  }
+}
+
 // The route leads exactly to the mode that it names, and no presses lead on to the menu.
 pub spec fn is_trap(keymap: Keymap, model: Model, route: Route) -> Bool {
   position = keymap.follow(keymap.beginning(), route.presses)
   every press in route.presses { model.can_make(press) }
     and position.mode == route.mode
     and not has_way(keymap, model, position)
+    and route.depends_on_way_in == has_good_way_in(keymap, model, route.mode)
 }
 
 // There's a route to each mode that a player can be in with no way to the menu.
@@ -81,7 +93,9 @@ pub fn find_traps(found: Exploration) -> List<Route> {
   var traps = List<Route>(), listed = Set<Text>()
   for spot in found.visited_spots() {
     if found.has_way(spot) or not listed.add(spot.mode) { continue }
-    traps.push(Route { presses: found.route_to(spot), mode: spot.mode })
+    depends_on_way_in =
+      spots_in(spot.mode).any(other => found.visits(other) and found.has_way(other))
+    traps.push(Route { presses: found.route_to(spot), mode: spot.mode, depends_on_way_in })
   }
 
   traps

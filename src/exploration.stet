@@ -1,7 +1,7 @@
-// The spots that a player can reach on one model, and which of them lead on to the system menu.
+// The spots that a player can reach on one model, and which of them have a way on to a goal.
 import ./controls { Controls }
 import ./keymap { Keymap }
-import ./moves { Switch, all_switches, are_real, cover, is_entered }
+import ./moves { Switch, all_switches, are_the_switches, entered_modes, is_entered }
 import ./positions { Position }
 import ./presses { Press }
 import ./profiles { Model }
@@ -19,10 +19,21 @@ pub spec fn leads(
   every press in presses { model.can_make(press) } and keymap.follow(from, presses) == to
 }
 
+// Where a player wants to get: to the system menu, or to any mode but that.
+pub type Goal = menu | other_mode
+
+pub spec fn Goal.is_met(self, keymap: Keymap, mode: Text) -> Bool {
+  match self {
+    :menu => mode == keymap.menu
+    :other_mode => mode != keymap.menu
+  }
+}
+
 pub type Exploration {
   pub readonly keymap: Keymap,
   pub readonly model: Model,
   pub readonly controls: Controls,
+  pub readonly goal: Goal,
   switches: List<Switch>,
   with_way: Set<Spot>,
   from_start: Map<Spot, Visit>,
@@ -34,11 +45,8 @@ pub type Exploration {
   to_ends: ProofOnly<Map<Spot, Visit>>,
 }
   claim @controls.keymap == @keymap and @controls.model == @model
-  claim are_real(@switches, @keymap, @model)
-  claim every mode: Text {
-    if is_entered(@keymap, mode) { cover(@switches, @keymap, @model, mode) }
-  }
-  claim are_the_ends(@ends, @keymap, @switches)
+  claim are_the_switches(@switches, @keymap, @model)
+  claim are_the_ends(@ends, @keymap, @switches, @goal)
   claim are_the_steps(@backward.map(step => step.reversed()), @switches, Set())
   claim is_tree(@to_ends, @backward, @ends) and is_closed(@to_ends, @backward)
   claim every spot: Spot { @with_way.has(spot) == @to_ends.has(spot) }
@@ -47,15 +55,28 @@ pub type Exploration {
   claim is_closed(@from_start, @forward)
 
 pub fn Exploration.new(keymap: Keymap, model: Model) -> Exploration {
-  claim result.keymap == keymap and result.model == model
+  claim result.keymap == keymap and result.model == model and result.goal is :menu
 
   controls = Controls.new(keymap, model)
-  switches = all_switches(controls)
+  explore(controls, all_switches(controls), :menu)
+}
+
+pub fn Exploration.toward(self, goal: Goal) -> Exploration {
+  claim result.keymap == @keymap and result.model == @model and result.goal == goal
+
+  explore(@controls, @switches, goal)
+}
+
+fn explore(take controls: Controls, take switches: List<Switch>, goal: Goal) -> Exploration {
+  proved require are_the_switches(switches, controls.keymap, controls.model)
+  claim result.keymap == controls.keymap and result.model == controls.model and result.goal == goal
+
+  keymap = controls.keymap
 
   // A way on needn't come back from a mode that it opens, so this search can do without knowing
   // which openers have one.
   backward = all_steps(switches, Set()).map(step => step.reversed())
-  ends = find_ends(keymap, switches)
+  ends = find_ends(keymap, switches, goal)
   to_ends = search(backward, ends)
   with_way = Set.of(to_ends.keys())
 
@@ -63,8 +84,9 @@ pub fn Exploration.new(keymap: Keymap, model: Model) -> Exploration {
   from_start = search(forward, [Spot { mode: keymap.start }])
   Exploration {
     keymap,
-    model,
+    model: controls.model,
     controls,
+    goal,
     switches,
     with_way,
     from_start,
@@ -75,21 +97,25 @@ pub fn Exploration.new(keymap: Keymap, model: Model) -> Exploration {
   }
 }
 
-// A search for a way on can stop in the menu, or where a press goes back to an opener that has one.
-spec fn are_the_ends(ends: [Spot], keymap: Keymap, switches: [Switch]) -> Bool {
-  every spot: Spot {
-    ends.has(spot)
-      == (spot.mode == keymap.menu
-        or (spot.opener_has_way
-          and any switch in switches { switch.from == spot.mode and switch.move is :back }))
+// A search for a way on can stop at the goal, or where a press goes back to an opener that has one.
+spec fn are_the_ends(ends: [Spot], keymap: Keymap, switches: [Switch], goal: Goal) -> Bool {
+  every end in ends { is_end(end, keymap, switches, goal) } and every spot: Spot {
+    if is_entered(keymap, spot.mode) and is_end(spot, keymap, switches, goal) { ends.has(spot) }
   }
 }
 
-fn find_ends(keymap: Keymap, switches: [Switch]) -> List<Spot> {
-  claim are_the_ends(result, keymap, switches)
+spec fn is_end(spot: Spot, keymap: Keymap, switches: [Switch], goal: Goal) -> Bool {
+  goal.is_met(keymap, spot.mode)
+    or (spot.opener_has_way
+      and any switch in switches { switch.from == spot.mode and switch.move is :back })
+}
 
+fn find_ends(keymap: Keymap, switches: [Switch], goal: Goal) -> List<Spot> {
+  claim are_the_ends(result, keymap, switches, goal)
+
+  modes = entered_modes(keymap).filter(mode => (mode == keymap.menu) == (goal is :menu))
   backs = switches.filter(switch => switch.move is :back)
-  spots_in(keymap.menu) + backs.map(switch => Spot { mode: switch.from, opener_has_way: true })
+  modes.flat_map(spots_in) + backs.map(switch => Spot { mode: switch.from, opener_has_way: true })
 }
 
 pub fn Exploration.visits(self, spot: Spot) -> Bool { @from_start.has(spot) }

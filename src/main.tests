@@ -508,6 +508,26 @@ test "a trap's route may open the same mode twice" with scenarios {
   })
 }
 
+test "a menu that only goes back can't be left if nothing is remembered" with scenarios {
+  game: List<Text> = [
+    "mode=over",
+    "in=play,tap=select,to=over",
+    "in=over,tap=a,to=system",
+  ]
+
+  with_tool(() => {
+    expect check_with(one_model, game) == CommandResult {
+      stdout: """
+        game: PASS
+          model lite:
+            warning: mode system, the system menu, can't be left when entered this way
+              to get there: tap select, tap a
+
+        """,
+    }
+  })
+}
+
 test "a reserved binding may open the menu, and a bad line is refused as usual" with scenarios {
   with_tool(() => {
     write_file(

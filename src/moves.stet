@@ -46,7 +46,7 @@ pub spec fn is_entered(keymap: Keymap, mode: Text) -> Bool {
   mode == keymap.start or any entry in keymap.entries { entry.binding.move?.target() == mode }
 }
 
-fn entered_modes(keymap: Keymap) -> List<Text> {
+pub fn entered_modes(keymap: Keymap) -> List<Text> {
   claim every mode: Text {
     if is_entered(keymap, mode) { result.has(mode) }
   }
@@ -74,11 +74,14 @@ pub spec fn cover(switches: [Switch], keymap: Keymap, model: Model, mode: Text) 
   }
 }
 
-pub fn all_switches(controls: Controls) -> List<Switch> {
-  claim are_real(result, controls.keymap, controls.model)
-  claim every mode: Text {
-    if is_entered(controls.keymap, mode) { cover(result, controls.keymap, controls.model, mode) }
+pub spec fn are_the_switches(switches: [Switch], keymap: Keymap, model: Model) -> Bool {
+  are_real(switches, keymap, model) and every mode: Text {
+    if is_entered(keymap, mode) { cover(switches, keymap, model, mode) }
   }
+}
+
+pub fn all_switches(controls: Controls) -> List<Switch> {
+  claim are_the_switches(result, controls.keymap, controls.model)
 
   modes = entered_modes(controls.keymap)
   switches = modes.flat_map(mode => switches_from(controls, mode))

@@ -29,7 +29,7 @@ fn finding_lines(keymap: Keymap, findings: Findings) -> List<Text> {
   }
 
   if findings.closed_menu is some(route) {
-    lines.push("warning: mode {route.mode}, the system menu, can't be left")
+    lines.push("warning: mode {route.mode}, the system menu, can't be left{way_in(route)}")
     lines.push(directions(route))
   }
 

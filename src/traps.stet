@@ -1,5 +1,6 @@
-// Modes that a player can get into, and not get out of to the system menu.
-import ./exploration { Exploration, leads }
+// Modes that a player can get into, and not get out of to the system menu. The menu
+// that can't be left is a trap too, for a player whose goal is any other mode.
+import ./exploration { Exploration, Goal, leads }
 import ./keymap { Keymap }
 import ./moves { switches_from }
 import ./positions { Position }
@@ -29,65 +30,68 @@ pub spec fn can_enter(keymap: Keymap, model: Model, mode: Text) -> Bool {
   any position: Position { position.mode == mode and can_get(keymap, model, position) }
 }
 
-// The model can make these presses, and they lead from this position to the system menu.
-spec fn is_way(keymap: Keymap, model: Model, from: Position, presses: [Press]) -> Bool {
+// The model can make these presses, and they lead from this position to the goal.
+spec fn is_way(keymap: Keymap, model: Model, from: Position, presses: [Press], goal: Goal) -> Bool {
   every press in presses { model.can_make(press) }
-    and keymap.follow(from, presses).mode == keymap.menu
+    and goal.is_met(keymap, keymap.follow(from, presses).mode)
 }
 
-spec fn has_way(keymap: Keymap, model: Model, from: Position) -> Bool {
-  any play: Play { is_way(keymap, model, from, play.presses) }
+spec fn has_way(keymap: Keymap, model: Model, from: Position, goal: Goal) -> Bool {
+  any play: Play { is_way(keymap, model, from, play.presses, goal) }
 }
 
-// Whatever a player has pressed, there's a way to the system menu.
-pub spec fn is_safe(keymap: Keymap, model: Model) -> Bool {
+// Whatever a player has pressed, there's a way to the goal.
+pub spec fn is_safe(keymap: Keymap, model: Model, goal: Goal) -> Bool {
   every position: Position {
-    if can_get(keymap, model, position) { has_way(keymap, model, position) }
+    if can_get(keymap, model, position) { has_way(keymap, model, position, goal) }
   }
 }
 
-spec fn has_easy_way(keymap: Keymap, model: Model, from: Position) -> Bool {
+spec fn has_easy_way(keymap: Keymap, model: Model, from: Position, goal: Goal) -> Bool {
   any play: Play {
-    is_way(keymap, model, from, play.presses) and every press in play.presses { press.is_easy() }
+    is_way(keymap, model, from, play.presses, goal)
+      and every press in play.presses { press.is_easy() }
   }
 }
 
 // Whatever a player has pressed, easy presses lead on to the system menu.
 pub spec fn is_easily_safe(keymap: Keymap, model: Model) -> Bool {
   every position: Position {
-    if can_get(keymap, model, position) { has_easy_way(keymap, model, position) }
+    if can_get(keymap, model, position) { has_easy_way(keymap, model, position, :menu) }
   }
 }
 
-// Some presses put the player in this mode with a way to the menu.
-spec fn has_good_way_in(keymap: Keymap, model: Model, mode: Text) -> Bool {
+// Some presses put the player in this mode with a way to the goal.
+spec fn has_good_way_in(keymap: Keymap, model: Model, mode: Text, goal: Goal) -> Bool {
   any position: Position {
-    position.mode == mode and can_get(keymap, model, position) and has_way(keymap, model, position)
+    position.mode == mode
+      and can_get(keymap, model, position)
+      and has_way(keymap, model, position, goal)
   }
 }
 
-// The route leads exactly to the mode that it names, and no presses lead on to the menu.
-pub spec fn is_trap(keymap: Keymap, model: Model, route: Route) -> Bool {
+// The route leads exactly to the mode that it names, and no presses lead on to the goal.
+pub spec fn is_trap(keymap: Keymap, model: Model, route: Route, goal: Goal) -> Bool {
   position = keymap.follow(keymap.beginning(), route.presses)
   every press in route.presses { model.can_make(press) }
     and position.mode == route.mode
-    and not has_way(keymap, model, position)
-    and route.depends_on_way_in == has_good_way_in(keymap, model, route.mode)
+    and not has_way(keymap, model, position, goal)
+    and route.depends_on_way_in == has_good_way_in(keymap, model, route.mode, goal)
 }
 
-// There's a route to each mode that a player can be in with no way to the menu.
-pub spec fn has_every_trap(routes: [Route], keymap: Keymap, model: Model) -> Bool {
+// There's a route to each mode that a player can be in with no way to the goal.
+pub spec fn has_every_trap(routes: [Route], keymap: Keymap, model: Model, goal: Goal) -> Bool {
   every position: Position {
-    if can_get(keymap, model, position) and not has_way(keymap, model, position) {
+    if can_get(keymap, model, position) and not has_way(keymap, model, position, goal) {
       any route in routes { route.mode == position.mode }
     }
   }
 }
 
 pub fn find_traps(found: Exploration) -> List<Route> {
-  claim result.is_empty() == is_safe(found.keymap, found.model)
-  claim every route in result { is_trap(found.keymap, found.model, route) }
-  claim has_every_trap(result, found.keymap, found.model)
+  claim result.is_empty() == is_safe(found.keymap, found.model, found.goal)
+  claim every route in result { is_trap(found.keymap, found.model, route, found.goal) }
+  claim has_every_trap(result, found.keymap, found.model, found.goal)
 
   proof searches_are_exact(found)
   var traps = List<Route>(), listed = Set<Text>()
@@ -101,37 +105,28 @@ pub fn find_traps(found: Exploration) -> List<Route> {
   traps
 }
 
-// A player can get to the system menu, and then no binding there has a move out of it.
-spec fn is_menu_closed(keymap: Keymap, model: Model) -> Bool {
-  can_enter(keymap, model, keymap.menu) and every press: Press {
-    if model.can_make(press) and keymap.move_for(keymap.menu, press) is some(move) {
-      move.target() == keymap.menu
-    }
-  }
-}
-
-// There's a route just when the menu is closed, and it leads there.
+// There's a route just when a player can be in the menu with no way to another mode.
 pub spec fn is_the_closed_menu(finding: Route?, keymap: Keymap, model: Model) -> Bool {
-  route = finding else return not is_menu_closed(keymap, model)
-  is_menu_closed(keymap, model)
-    and route.mode == keymap.menu
-    and is_way(keymap, model, keymap.beginning(), route.presses)
+  route = finding else return is_safe(keymap, model, :other_mode)
+  route.mode == keymap.menu and is_trap(keymap, model, route, :other_mode)
 }
 
-// Returns the route to the system menu, if a player can get there and then can't leave it.
+// Returns a route to the system menu after which the player can't leave it, if there is one.
 pub fn find_closed_menu(found: Exploration) -> Route? {
   claim is_the_closed_menu(result, found.keymap, found.model)
 
+  // An exit that works whatever is remembered saves another search.
   menu = found.keymap.menu
-  proof searches_are_exact(found)
-  if switches_from(found.controls, menu).any(switch => switch.move.target() != menu) { return none }
-  spot = try found.visited_spots().first_where(spot => spot.mode == menu)
-  Route { presses: found.route_to(spot), mode: menu }
+  exits = switches_from(found.controls, menu)
+  if exits.any(exit => exit.move.target() is some(to) and to != menu) { return none }
+
+  find_traps(found.toward(:other_mode)).first()
 }
 
 pub proof fn searches_are_exact(found: Exploration) {
   spec keymap = found.keymap
   spec model = found.model
+  spec goal = found.goal
   claim every mode: Text { found.reaches(mode) == can_enter(keymap, model, mode) }
   claim every spot: Spot {
     found.visits(spot) == any position: Position {
@@ -141,13 +136,14 @@ pub proof fn searches_are_exact(found: Exploration) {
 
   claim every position: Position {
     if can_get(keymap, model, position) {
-      found.has_way(found.spot_of(position)) == has_way(keymap, model, position)
+      found.has_way(found.spot_of(position)) == has_way(keymap, model, position, goal)
     }
   }
 }
 
 pub proof fn safe_is_easily_safe(found: Exploration) {
-  claim if is_safe(found.keymap, found.model) { is_easily_safe(found.keymap, found.model) }
+  require found.goal is :menu
+  claim if is_safe(found.keymap, found.model, :menu) { is_easily_safe(found.keymap, found.model) }
 
   searches_are_exact(found)
 }

@@ -57,3 +57,22 @@ test "a mode that's a trap with any opener is listed once, by its shortest route
   lines: List<Text> = ["mode=car", "tap=a,open=car", "tap=b,to=car"]
   expect traps(lines, pro()) == ["car: tap a"]
 }
+
+// The menu's only exit goes back.
+fn closed_menu(lines: [Text]) -> (Int, Bool)? {
+  keymap = layered(["mode=car", "in=system,tap=b,back"] + lines)
+  find_closed_menu(Exploration.new(keymap, pro()))
+    .map(route => (route.presses.size, route.depends_on_way_in))
+}
+
+test "the menu can be left by going back if any mode was opened on the way" {
+  expect closed_menu(["tap=home,open=system"]) is none
+  expect closed_menu(["in=play,tap=home,open=car", "in=car,tap=a,to=system"]) is none
+  expect closed_menu([]) == (1, false)
+  expect closed_menu(["tap=a,open=car", "tap=b,to=system"]) == (1, true)
+}
+
+test "opening the menu from the menu is no way out, but opening another mode is" {
+  expect closed_menu(["mode=system,start", "in=system,tap=a,open=system"]) == (0, false)
+  expect closed_menu(["mode=system,start", "in=system,tap=a,open=car"]) is none
+}

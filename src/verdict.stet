@@ -32,7 +32,7 @@ pub fn check_game(device: Device, game: Game) -> Verdict {
   claim result.keymap == layered
   claim result.passes()
     == (respects_reserved(device, game)
-      and every model in device.models { is_safe(layered, model) })
+      and every model in device.models { is_safe(layered, model, :menu) })
   claim if result.passes() {
     every model in device.models { is_easily_safe(layered, model) }
   }
@@ -50,8 +50,8 @@ pub fn check_game(device: Device, game: Game) -> Verdict {
 }
 
 pub spec fn Findings.are_exact(self, keymap: Keymap) -> Bool {
-  every route in @traps { is_trap(keymap, @model, route) }
-    and has_every_trap(@traps, keymap, @model)
+  every route in @traps { is_trap(keymap, @model, route, :menu) }
+    and has_every_trap(@traps, keymap, @model, :menu)
     and are_the_masks(@masks, keymap, @model)
     and are_the_lost_modes(@lost_modes, keymap, @model)
     and every lost in @lost_actions { lost.is_true(keymap, @model) }
@@ -61,7 +61,7 @@ pub spec fn Findings.are_exact(self, keymap: Keymap) -> Bool {
 
 fn check_model(keymap: Keymap, model: Model) -> Findings {
   claim result.model == model and result.are_exact(keymap)
-  claim result.traps.is_empty() == is_safe(keymap, model)
+  claim result.traps.is_empty() == is_safe(keymap, model, :menu)
   claim if result.traps.is_empty() { is_easily_safe(keymap, model) }
 
   found = Exploration.new(keymap, model)

@@ -3,6 +3,8 @@ import random { Rng }
 
 pub type Owner = reserved | game | device
 
+pub type Jump = to(Int) | open(Int) | back
+
 // One binding. Buttons are positions in `button_names`, a time of 0 is a tap, and mode n is named
 // mN.
 pub data Line {
@@ -11,7 +13,7 @@ pub data Line {
   buttons: List<Int>,
   ms: Int,
   only_in: List<Int>,  // Empty if it has no "in".
-  to: Int?,
+  jump: Jump?,
   action: Int?,
 }
 
@@ -137,15 +139,52 @@ fn File.bind(edit self, edit rng: Rng, owner: Owner, known_modes: [Int]) -> Line
     options.push("in={only_in.map(mode => "m{mode}").join("+")}")
   }
 
-  to: Int? = if rng.below(4) == 0 { none } else { one_of(edit rng, known_modes) }
-  if to is some(mode) { options.push("to=m{mode}") }
+  jump: Jump? = if rng.below(4) == 0 { none } else { any_jump(edit rng, known_modes) }
+  if jump is some(own) { options.push(own.option()) }
 
   // There are few enough actions that lines often share one.
-  action: Int? = if to is not none and rng.below(4) == 0 { none } else { rng.below(10) }
+  action: Int? = if jump is not none and rng.below(4) == 0 { none } else { rng.below(10) }
   if action is some(number) { options.push("do=act{number}") }
 
   @add(edit rng, options)
-  Line { owner, number: @rows.size, buttons, ms, only_in, to, action }
+  Line { owner, number: @rows.size, buttons, ms, only_in, jump, action }
+}
+
+fn any_jump(edit rng: Rng, known_modes: [Int]) -> Jump {
+  mode = one_of(edit rng, known_modes)
+  one_of(edit rng, [Jump.to(mode), :to(mode), :open(mode), :open(mode), :back])
+}
+
+fn Jump.option(self) -> Text {
+  match self {
+    :to(mode) => "to=m{mode}"
+    :open(mode) => "open=m{mode}"
+    :back => "back"
+  }
+}
+
+// Draws a game in which no binding masks another and each makes a jump, so routes are longer.
+pub fn draw_maze(edit rng: Rng) -> Drawn {
+  var device = File { name: "device", line_break: "\n" }
+  var game = File { name: "game", line_break: "\n" }
+  (start, menu) = (one_of(edit rng, modes), one_of(edit rng, modes))
+  models: List<List<Int>> = [all_buttons, [0, 1]]
+  for at, buttons in models {
+    device.add(edit rng, ["model=model{at}", "buttons={joined(buttons)}"])
+  }
+
+  var lines = List<Line>()
+  for mode in modes {
+    device.declare(edit rng, mode, start, menu)
+    for button in some_of(edit rng, all_buttons) {
+      jump = if button == 0 and rng.below(2) == 0 { :back } else { any_jump(edit rng, modes) }
+      game.add(edit rng, ["in=m{mode}", "tap={button_names[button]}", jump.option()])
+      (buttons, only_in, number) = ([button].list(), [mode].list(), game.rows.size)
+      lines.push(Line { owner: :game, number, buttons, ms: 0, only_in, jump, action: none })
+    }
+  }
+
+  Drawn { device, game, models, start, menu, lines }
 }
 
 // Adds a reserved binding at the end of the device's file, which may make that invalid.

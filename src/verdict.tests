@@ -1,7 +1,7 @@
 // Compares the checker, from the files' text to the report, with a slow player that follows
 // README.md and tries every possible press in every mode.
 import random
-import ./drawn { Drawn, Line, button_names, draw, is_among, joined, modes }
+import ./drawn { Drawn, Jump, Line, button_names, draw, draw_maze, is_among, joined, modes }
 import ./report
 
 const combinations: List<List<Int>> = [[0], [1], [2], [0, 1], [0, 2], [1, 2], [0, 1, 2]]
@@ -38,32 +38,86 @@ fn Player.try_everything(self, mode: Int) -> List<Line> {
     .flat_map(buttons => press_times.filter_map(ms => @press(mode, buttons, ms)))
 }
 
-// The modes that at most this many presses lead to.
-fn Player.wander(self, from: Int, presses: Int = 4) -> List<Int> {
-  var seen: List<Int> = [from]
-  for _ in 0..presses {
-    fired = seen.flat_map(mode => @try_everything(mode))
-    for to in fired.filter_map(line => line.to) { seen.push_unique(to) }
-  }
-
-  seen.sorted()
+fn Player.fired_in_order(self, mode: Int) -> List<Line> {
+  @try_everything(mode).sorted_by(line => (line.layer(), line.number))
 }
 
-// Follows a report's line of directions, and returns the mode that they lead to.
-fn Player.obey(self, directions: Str) -> Int {
-  if directions == "the player starts there" { return @files.start }
-  steps = directions.trim_prefix("to get there: ").split_text(", ").list()
-  var mode = @files.start
+// The latest of the remembered modes comes last.
+data State { mode: Int, remembered: List<Int> = [] }
+
+fn State.after(self, jump: Jump) -> State {
+  match jump {
+    :to(mode) => State { mode, remembered: @remembered }
+    :open(mode) if mode == @mode => self
+    :open(mode) => State { mode, remembered: @remembered + [@mode] }
+    :back => {
+      mode = @remembered.last() else return self
+      State { mode, remembered: @remembered[..@remembered.size - 1] }
+    }
+  }
+}
+
+// Enough presses to pass through every mode twice.
+const longest_route = 8
+
+// A player's jumps in each mode, and the states that they lead to from the start, nearest first,
+// each with its fewest presses.
+data Tour { menu: Int, jumps: List<List<Jump>>, distances: Map<State, Int> }
+
+fn Player.tour(self) -> Tour {
+  jumps = modes.map(mode => Set.of(@fired_in_order(mode).filter_map(line => line.jump)).keys())
+  var distances = Map.of_pairs([(State { mode: @files.start }, 0)])
+  for presses in 1..=longest_route {
+    for state in distances.keys().filter(state => distances[state] == presses - 1) {
+      for jump in jumps[state.mode] { _ = distances.get_or_insert(state.after(jump), presses) }
+    }
+  }
+
+  Tour { menu: @files.menu, jumps, distances }
+}
+
+// Whether no presses lead to the menu, or in the menu, out of it. The player may go all the way
+// back, but gives up after opening as many more modes as there are.
+fn Tour.is_stuck(self, from: State) -> Bool {
+  var seen = Set.of([from]), untried: List<State> = [from]
+  while untried.pop() is some(state) {
+    for jump in @jumps[state.mode] {
+      next = state.after(jump)
+      if (next.mode == @menu) != (from.mode == @menu) { return false }
+      is_too_deep = next.remembered.size >= from.remembered.size + modes.size
+      if not is_too_deep and seen.add(next) { untried.push(next) }
+    }
+  }
+
+  true
+}
+
+fn Tour.states_in(self, mode: Int) -> List<State> {
+  @distances.keys().filter(state => state.mode == mode)
+}
+
+// Follows a report's line of directions, and returns the mode in which they leave the player stuck.
+fn Player.obey(self, tour: Tour, directions: Str) -> Int {
+  steps: List<Str> = if directions == "the player starts there" {
+    []
+  } else {
+    directions.trim_prefix("to get there: ").split_text(", ").list()
+  }
+
+  var state = State { mode: @files.start }
   for step in steps {
     words = step.words().list()
     buttons = words[1].split('+').map(name => button_names.find(name) else panic("a bad button"))
     expect is_among(buttons, @buttons)
     time = if words[0] == "tap" { "0" } else { words[2].trim_suffix("ms") }
-    mode = @press(mode, buttons, time.to_int() else panic("a bad time"))?.to else mode
+    line = @press(state.mode, buttons, time.to_int() else panic("a bad time"))
+    if line?.jump is some(jump) { state = state.after(jump) }
   }
 
-  expect not @wander(@files.start, steps.size - 1).has(mode)  // There's no shorter way.
-  mode
+  // No shorter way leaves the player stuck there, and a tie goes to the bindings that come first.
+  expect tour.states_in(state.mode).first_where(other => tour.is_stuck(other)) == state
+  expect tour.distances[state] == steps.size
+  state.mode
 }
 
 // Returns a warning for each line that's masked in this mode.
@@ -87,8 +141,11 @@ fn Player.masks(self, mode: Int) -> List<Text> {
 // menu, and the first binding that leaves the menu settles a tie.
 fn Player.nearest_mode(self, line: Line) -> Int {
   if @has(line, @files.start) { return @files.start }
-  exits = @try_everything(@files.menu).filter(exit => exit.to is some(to) and to != @files.menu)
-  exits.min_by(exit => (exit.layer(), exit.number))?.to else panic("another mode was reached")
+  start = State { mode: @files.start }
+  @fired_in_order(start.mode)
+      .filter_map(exit => start.after(try exit.jump).mode)
+      .first_where(mode => mode != start.mode)
+    else panic("another mode was reached")
 }
 
 // Why a line never fires.
@@ -103,17 +160,19 @@ fn Player.reason(self, line: Line, reached: [Int]) -> Text {
 }
 
 // The errors and warnings that this model should get, in any order.
-fn Player.findings(self) -> List<Text> {
-  menu = @files.menu
-  reached = @wander(@files.start)
+fn Player.findings(self, tour: Tour) -> List<Text> {
+  reached = modes.filter(mode => not tour.states_in(mode).is_empty())
   var findings = reached.flat_map(mode => @masks(mode))
   for mode in modes {
-    if not reached.has(mode) {
+    states = tour.states_in(mode)
+    stuck = states.count(state => tour.is_stuck(state))
+    when = if stuck < states.size { " when entered this way" } else { "" }
+    if states.is_empty() {
       findings.push("warning: mode m{mode} is unreachable")
-    } else if not @wander(mode).has(menu) {
-      findings.push("error: mode m{mode} is a trap, with no way to the system menu")
-    } else if mode == menu and @wander(menu) == [menu] {
-      findings.push("warning: mode m{mode}, the system menu, can't be left")
+    } else if stuck > 0 and mode != @files.menu {
+      findings.push("error: mode m{mode} is a trap{when}, with no way to the system menu")
+    } else if stuck > 0 {
+      findings.push("warning: mode m{mode}, the system menu, can't be left{when}")
     }
   }
 
@@ -131,12 +190,12 @@ fn Player.findings(self) -> List<Text> {
 
 // Reads one model's part of a report, and follows its directions. Returns its errors and warnings,
 // with one for each mode of a mask.
-fn Player.read(self, printed: [Text]) -> List<Text> {
+fn Player.read(self, tour: Tour, printed: [Text]) -> List<Text> {
   var findings = List<Text>(), trap_distances = List<Int>()
   for at, line in printed {
     if line.contains("is a trap") or line.contains("can't be left") {
       directions = printed[at + 1]
-      expect line.replace(",", "").contains("mode m{@obey(directions)} ")
+      expect line.replace(",", "").contains("mode m{@obey(tour, directions)} ")
       if line.contains("is a trap") {
         trap_distances.push(directions.count("tap ") + directions.count("hold "))
       }
@@ -165,9 +224,7 @@ fn report_on(files: Drawn) -> Text {
   report.describe("game", check_game(device, Game.parse("game", files.game.text(), device)))
 }
 
-test "the checker agrees with a player who tries everything" (seed: u64) {
-  var rng = random.new(seed)
-  files = draw(edit rng)
+fn expect_agreement(files: Drawn) {
   parts = report_on(files)
     .split_text("\n  model ")
     .map(part => part.lines().map(line => Text(line.trim())))
@@ -177,17 +234,28 @@ test "the checker agrees with a player who tries everything" (seed: u64) {
   var should_pass = errors.is_empty()
   for at, buttons in files.models {
     player = Player { files, buttons }
-    findings = player.findings()
+    tour = player.tour()
+    findings = player.findings(tour)
     printed = parts[1 + at]
     expect printed[0] == "model{at}:{if findings.is_empty() { " ok" } else { "" }}"
-    expect player.read(printed[1..]).sorted() == findings.sorted()
+    expect player.read(tour, printed[1..]).sorted() == findings.sorted()
     if findings.any(finding => finding.starts_with("error")) { should_pass = false }
   }
 
   expect parts[0] == [if should_pass { "game: PASS" } else { "game: FAIL" }] + errors
 }
 
-// Otherwise the test above could go on passing after the drawn files had stopped trying something.
+test "the checker agrees with a player who tries everything" (seed: u64) {
+  var rng = random.new(seed)
+  expect_agreement(draw(edit rng))
+}
+
+test "they agree on modes that open one another too" (seed: u64) {
+  var rng = random.new(seed)
+  expect_agreement(draw_maze(edit rng))
+}
+
+// Otherwise the tests above could go on passing after the drawn files had stopped trying something.
 test "the drawn files get every kind of verdict and finding" {
   var rng = random.new(1)
   reports = List.filled_by(100, _ => report_on(draw(edit rng)))
@@ -204,6 +272,13 @@ test "the drawn files get every kind of verdict and finding" {
     "no reachable mode",
     "loses to",
   )
+  expect reports.count(text => text.contains(words)) >= 3
+}
+
+test "the drawn mazes get findings that depend on the way in" {
+  var rng = random.new(1)
+  reports = List.filled_by(300, _ => report_on(draw_maze(edit rng)))
+  words = each("PASS", "is a trap,", "is a trap when", "can't be left\n", "can't be left when")
   expect reports.count(text => text.contains(words)) >= 3
 }
 

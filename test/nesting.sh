@@ -1,0 +1,57 @@
+#!/bin/sh
+# Modes that open one another have to be checked exactly and in seconds, however deep they go.
+set -eu
+modes=${MODES:-200}
+bindings=${BINDINGS:-3000}
+buttons=b0+next+home+cancel
+
+cat > device <<END
+model=lite,buttons=$buttons
+model=pro,buttons=$buttons+paddle
+mode=play,start
+mode=system,menu
+in=play,tap=home,open=system
+in=system,tap=cancel,back
+END
+
+expect_exit() {
+  code=0
+  timeout 20 "$PROGRAM" device game > out || code=$?
+  [ "$code" = "$1" ] || { echo "too slow, or exit code $code"; exit 1; }
+}
+
+# The modes open one another in a circle, and the last can only be closed with a paddle.
+awk -v modes="$modes" 'BEGIN {
+  print "in=play,tap=next,open=m1\ntap=cancel,back"
+  for (m = 1; m <= modes; m++) print "mode=m" m "\nin=m" m ",tap=next,open=m" (m % modes + 1)
+  print "in=m" modes ",tap=cancel,do=nothing\nin=m" modes ",tap=paddle,back"
+}' > game
+
+# The others become traps only on the second time around.
+expect_exit 1
+grep -q '^  model pro: ok$' out
+[ "$(grep -c 'is a trap,' out)" -eq 1 ]
+[ "$(grep -c 'is a trap when entered this way' out)" -eq $((modes - 1)) ]
+[ "$(grep -A1 "mode m$((modes - 1)) is a trap" out | grep -o 'tap next' | wc -l)" \
+  -eq $((2 * modes - 1)) ]
+
+# Every mode has each of the given kinds of move to every other.
+write_tangle() {
+  awk -v modes="$modes" -v bindings="$bindings" -v moves="$1" 'BEGIN {
+    kinds = split(moves, move, " ")
+    print "tap=cancel,back"
+    for (m = 0; m < modes; m++) print "mode=m" m
+    for (n = 0; n < bindings; n++) {
+      print "hold=b0,ms=" (10000 - n) "," move[int(n / modes) % kinds + 1] "=m" n % modes
+    }
+  }' > game
+}
+
+write_tangle "open"
+expect_exit 0
+printf 'game: PASS\n  model lite: ok\n  model pro: ok\n' | diff - out
+
+# A switch out of play leaves nothing to go back to.
+write_tangle "open to"
+expect_exit 1
+[ "$(grep -c 'is a trap when entered this way' out)" -eq $((2 * modes)) ]

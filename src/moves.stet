@@ -95,6 +95,7 @@ pub fn all_switches(controls: Controls) -> List<Switch> {
 pub fn switches_from(controls: Controls, mode: Text) -> List<Switch> {
   claim are_real(result, controls.keymap, controls.model)
   claim cover(result, controls.keymap, controls.model, mode)
+  claim every switch in result { switch.from == mode }
 
   var switches = List<Switch>(), made = Set<Move>()
   for at in live_entries(controls, mode) {

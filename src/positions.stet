@@ -20,3 +20,10 @@ pub fn Position.after(self, move: Move) -> Position {
     :back => if @opener is some(opener) { opener.value } else { self }
   }
 }
+
+// How many modes are remembered.
+pub spec fn Position.depth(self) -> Int {
+  claim result >= 0
+
+  if @opener is some(opener) { opener.depth() + 1 } else { 0 }
+}

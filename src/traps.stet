@@ -1,6 +1,8 @@
 // Modes that a player can get into, and not get out of to the system menu. The menu
 // that can't be left is a trap too, for a player whose goal is any other mode.
-import ./exploration { Exploration, Goal, leads }
+import ./exploration {
+  Exploration, Goal, beginning_is_seen, goal_has_way, leads, nothing_is_missed,
+}
 import ./keymap { Keymap }
 import ./moves { switches_from }
 import ./positions { Position }
@@ -93,16 +95,65 @@ pub fn find_traps(found: Exploration) -> List<Route> {
   claim every route in result { is_trap(found.keymap, found.model, route, found.goal) }
   claim has_every_trap(result, found.keymap, found.model, found.goal)
 
-  proof searches_are_exact(found)
+  spec keymap = found.keymap
+  spec model = found.model
+  spots = found.visited_spots()
   var traps = List<Route>(), listed = Set<Text>()
-  for spot in found.visited_spots() {
-    if found.has_way(spot) or not listed.add(spot.mode) { continue }
-    depends_on_way_in =
-      spots_in(spot.mode).any(other => found.visits(other) and found.has_way(other))
-    traps.push(Route { presses: found.route_to(spot), mode: spot.mode, depends_on_way_in })
+  for at, spot in spots {
+    invariant every route in traps { is_trap(keymap, model, route, found.goal) }
+    invariant every mode in listed {
+      any route in traps { route.mode == mode }
+    }
+
+    invariant every earlier in spots[..at] { found.has_way(earlier) or listed.has(earlier.mode) }
+
+    if not found.has_way(spot) and listed.add(spot.mode) { traps.push(trap_at(found, spot)) }
+  }
+
+  prove every position: Position {
+    if can_get(keymap, model, position) and not has_way(keymap, model, position, found.goal) {
+      listed.has(position.mode)
+    }
+  } by {
+    position_is_judged(found, position)
+    prove spots.has(found.spot_of(position))
+  }
+
+  if traps.first() is some(trap) {
+    proof shown_by(keymap, model, Play { presses: trap.presses })
   }
 
   traps
+}
+
+fn trap_at(found: Exploration, spot: Spot) -> Route {
+  proved require found.visits(spot) and not found.has_way(spot)
+  claim result.mode == spot.mode and is_trap(found.keymap, found.model, result, found.goal)
+
+  presses = found.route_to(spot)
+  proof shown_by(found.keymap, found.model, Play { presses })
+  proof position_is_judged(found, found.keymap.follow(found.keymap.beginning(), presses))
+  Route { presses, mode: spot.mode, depends_on_way_in: can_enter_safely(found, spot.mode) }
+}
+
+fn can_enter_safely(found: Exploration, mode: Text) -> Bool {
+  spec keymap = found.keymap
+  spec model = found.model
+  claim result == has_good_way_in(keymap, model, mode, found.goal)
+
+  prove every position: Position {
+    if can_get(keymap, model, position) {
+      found.visits(found.spot_of(position))
+        and found.has_way(found.spot_of(position)) == has_way(keymap, model, position, found.goal)
+    }
+  } by {
+    position_is_judged(found, position)
+  }
+
+  spots = spots_in(mode)
+  good = spots.first_where(spot => found.visits(spot) and found.has_way(spot)) else return false
+  proof visit_is_real(found, good)
+  true
 }
 
 // There's a route just when a player can be in the menu with no way to another mode.
@@ -115,35 +166,127 @@ pub spec fn is_the_closed_menu(finding: Route?, keymap: Keymap, model: Model) ->
 pub fn find_closed_menu(found: Exploration) -> Route? {
   claim is_the_closed_menu(result, found.keymap, found.model)
 
+  // Only in the menu is there any need of a way to another mode.
+  prove every position: Position {
+    position.mode == found.keymap.menu or has_way(found.keymap, found.model, position, :other_mode)
+  } by {
+    way_shown_by(found.keymap, found.model, position, Play { presses: [] }, :other_mode)
+  }
+
   // An exit that works whatever is remembered saves another search.
   menu = found.keymap.menu
   exits = switches_from(found.controls, menu)
-  if exits.any(exit => exit.move.target() is some(to) and to != menu) { return none }
+  if exits.first_where(own => own.move.target() is some(to) and to != menu) is some(exit) {
+    prove exits.has(exit) and exit.from == menu
+    prove found.keymap.move_for(menu, exit.press.value) == exit.move
+    proof exit_is_a_way(found.keymap, found.model, exit.press.value)
+    return none
+  }
 
   find_traps(found.toward(:other_mode)).first()
 }
 
+proof fn exit_is_a_way(keymap: Keymap, model: Model, exit: Press) {
+  require model.can_make(exit)
+  require keymap.move_for(keymap.menu, exit)?.target() is some(to) and to != keymap.menu
+  claim every position: Position {
+    if position.mode == keymap.menu { has_way(keymap, model, position, :other_mode) }
+  } by {
+    prove keymap.follow(position, [exit]) == keymap.after(position, exit)
+    way_shown_by(keymap, model, position, Play { presses: [exit] }, :other_mode)
+  }
+}
+
 pub proof fn searches_are_exact(found: Exploration) {
-  spec keymap = found.keymap
-  spec model = found.model
-  spec goal = found.goal
-  claim every mode: Text { found.reaches(mode) == can_enter(keymap, model, mode) }
-  claim every spot: Spot {
-    found.visits(spot) == any position: Position {
-      can_get(keymap, model, position) and found.spot_of(position) == spot
-    }
+  claim every mode: Text {
+    found.reaches(mode) == can_enter(found.keymap, found.model, mode)
   }
 
-  claim every position: Position {
-    if can_get(keymap, model, position) {
-      found.has_way(found.spot_of(position)) == has_way(keymap, model, position, goal)
-    }
+  prove every position: Position {
+    if can_get(found.keymap, found.model, position) { found.reaches(position.mode) }
+  } by {
+    position_is_judged(found, position)
+  }
+
+  prove every spot: Spot {
+    if found.visits(spot) { can_enter(found.keymap, found.model, spot.mode) }
+  } by {
+    visit_is_real(found, spot)
   }
 }
 
 pub proof fn safe_is_easily_safe(found: Exploration) {
-  require found.goal is :menu
-  claim if is_safe(found.keymap, found.model, :menu) { is_easily_safe(found.keymap, found.model) }
+  spec keymap = found.keymap
+  spec model = found.model
 
-  searches_are_exact(found)
+  require found.goal is :menu
+
+  claim if is_safe(keymap, model, :menu) { is_easily_safe(keymap, model) }
+
+  prove every position: Position {
+    if can_get(keymap, model, position) and has_way(keymap, model, position, :menu) {
+      has_easy_way(keymap, model, position, :menu)
+    }
+  } by {
+    position_is_judged(found, position)
+  }
+}
+
+// Wherever a player gets to, its spot was visited, and says rightly whether there's a way on.
+proof fn position_is_judged(found: Exploration, position: Position) {
+  require can_get(found.keymap, found.model, position)
+
+  spec keymap = found.keymap
+  spec model = found.model
+  spec spot = found.spot_of(position)
+  claim found.visits(spot)
+  claim found.has_way(spot) == has_way(keymap, model, position, found.goal)
+  claim if found.has_way(spot) { has_easy_way(keymap, model, position, found.goal) }
+
+  prove every play: Play {
+    if leads(keymap, model, keymap.beginning(), play.presses, position) { found.has_seen(position) }
+  } by {
+    beginning_is_seen(found)
+    nothing_is_missed(found, keymap.beginning(), play.presses)
+  }
+
+  prove found.has_seen(position)
+  prove every play: Play {
+    if is_way(keymap, model, position, play.presses, found.goal) { found.has_way(spot) }
+  } by {
+    nothing_is_missed(found, position, play.presses)
+    goal_has_way(found, found.spot_of(keymap.follow(position, play.presses)))
+  }
+
+  if found.has_way(spot) {
+    way_shown_by(
+      keymap,
+      model,
+      position,
+      Play { presses: found.way_on(position, spot) },
+      found.goal,
+    )
+  }
+}
+
+proof fn visit_is_real(found: Exploration, spot: Spot) {
+  require found.visits(spot)
+  claim any position: Position {
+    can_get(found.keymap, found.model, position) and found.spot_of(position) == spot
+  }
+
+  shown_by(found.keymap, found.model, Play { presses: found.way_from_start(spot) })
+}
+
+proof fn shown_by(keymap: Keymap, model: Model, play: Play) {
+  require every press in play.presses { model.can_make(press) }
+  claim can_get(keymap, model, keymap.follow(keymap.beginning(), play.presses))
+}
+
+proof fn way_shown_by(keymap: Keymap, model: Model, from: Position, play: Play, goal: Goal) {
+  require is_way(keymap, model, from, play.presses, goal)
+  claim has_way(keymap, model, from, goal)
+  claim if every press in play.presses { press.is_easy() } {
+    has_easy_way(keymap, model, from, goal)
+  }
 }

@@ -14,6 +14,13 @@ pub fn Move.target(self) -> Text? {
 pub data Position { mode: Text, opener: Frozen<Position>? = none }
 
 pub fn Position.after(self, move: Move) -> Position {
+  spec modes = @remembered()
+  claim (result.mode, result.remembered()) == match move {
+    :to(mode) => (mode, modes)
+    :open(mode) => (mode, if mode == @mode { modes } else { modes + [@mode] })
+    :back => (modes.last() else @mode, modes[..max(modes.size - 1, 0)])
+  }
+
   match move {
     :to(mode) => Position { ..self, mode }
     :open(mode) => if mode == @mode { self } else { Position { mode, opener: Frozen.of(self) } }
@@ -21,9 +28,9 @@ pub fn Position.after(self, move: Move) -> Position {
   }
 }
 
-// How many modes are remembered.
-pub spec fn Position.depth(self) -> Int {
-  claim result >= 0
-
-  if @opener is some(opener) { opener.depth() + 1 } else { 0 }
+// The remembered modes, with the most recent last.
+pub spec fn Position.remembered(self) -> [Text] {
+  if @opener is some(opener) { opener.remembered() + [opener.mode] } else { [] }
 }
+
+pub spec fn Position.depth(self) -> Int { @remembered().size }

@@ -2,8 +2,8 @@
 
 Checks button profiles for a handheld gaming computer. It lays each game's profile over the device's
 defaults, and explores the modes that a player can reach with each model's buttons. It reports
-masked bindings, unreachable actions, and the presses that lead into a trap: a mode with no way to
-the system menu.
+masked bindings, unreachable actions, and the presses that lead into a trap: a mode where the player
+is left with no way to the system menu.
 
 `stet build` writes tmp/main, which needs the folder main.foreign beside it. Building takes a C
 compiler and glibc, whose `getsubopt` splits the lines, in a sandbox.
@@ -38,10 +38,47 @@ start of a line or after a space begins a comment.
 | `tap=l1+a,…` | A binding for a tap of a button or a combination. |
 | `hold=y,ms=800,…` | A binding for a hold of 200 to 10000 milliseconds. Without `ms`, it's 500. |
 
-A binding has four buttons at most, and `do=ACTION`, `to=MODE` or both. The device may mark one
-`reserved`. With `in=MODE+MODE…`, it applies in just those modes. Without, a device's binding applies
-in every mode, and a game's in every mode but the system menu, even if the player starts there. So a
-game changes the menu only by naming it in `in`.
+A binding has four buttons at most, and `do=ACTION`, a move or both. Its action happens whenever it
+fires. The device may mark one `reserved`. With `in=MODE+MODE…`, it applies in just those modes.
+Without, a device's binding applies in every mode, and a game's in every mode but the system menu,
+even if the player starts there. So a game changes the menu only by naming it in `in`.
+
+## Opening a mode, and going back
+A binding has at most one of these moves.
+
+| Move | Meaning |
+|-|-|
+| `to=MODE` | Goes to MODE, and leaves what's remembered alone. |
+| `open=MODE` | Remembers the mode that the player is in, and goes to MODE. Opening the mode that they're already in remembers nothing. |
+| `back` | Goes to the most recently remembered mode, and forgets that one. With nothing remembered, the player stays put, but the binding still takes the press. |
+
+The player starts with nothing remembered. Any number of modes may be remembered, the same one more
+than once, and the system menu too. The example device opens its menu with `open=system`, and closes
+it with `back`. In safari.profile, help closes to whichever mode opened it:
+
+    mode=photo
+    mode=help
+
+    in=play,tap=select,to=photo
+    in=photo,tap=l4,to=play  # The lite has no l4.
+    in=play+photo,tap=y,open=help
+    in=help,tap=b,back
+
+So whether a mode is a trap can depend on the way in:
+
+    $ ../tmp/main handheld.device safari.profile
+    safari.profile: FAIL
+      model lite:
+        error: mode photo is a trap, with no way to the system menu
+          to get there: tap select
+        error: mode help is a trap when entered this way, with no way to the system menu
+          to get there: tap select, tap y
+      model pro: ok
+
+Each trap is listed once, with the fewest presses that leave the player stuck in it. It says "when
+entered this way" if other presses put them in the same mode with a way to the menu. The warning that
+the system menu can't be left works in the same way. A game can cause that with `to=system`, if the
+menu's only exit is `back` and nothing is remembered.
 
 ## What a press does
 A press of under 200 ms is a tap, and any other is a hold.
@@ -58,45 +95,53 @@ reserved binding's own press matches a reserved binding on an earlier line, sinc
 
 ## What's proved
 These hold for every device and game as they were read, and for any presses that a model can make,
-whether or not a file mentions them. That's any number of its buttons at once, held for any time.
+whether or not a file mentions them. That's any number of its buttons at once, held for any time,
+and with any number of modes remembered.
 
 - A press fires the first binding that applies in the mode and matches it, in the order above. No
   binding from either file is dropped or added.
+- The binding's move changes the mode, and what's remembered, as the table above says.
+- If a press opens another mode, then whatever is opened and closed inside it, the matching `back`
+  puts the player exactly where they were, with the same modes remembered.
 - A press that makes a reserved combination fires the first reserved binding that it matches, in any
   game and mode.
 - If a device's file is accepted, each reserved binding's own press fires that very binding, in any
   game and mode.
 - Unless a game names the system menu in `in`, each press there fires the same binding, and leads to
-  the same mode, as it does with no game.
+  the same mode with the same ones remembered, as it does with no game.
 - A profile passes exactly when the game binds no reserved combination and, on every model, the
-  system menu can be reached from every reachable mode.
+  system menu can still be reached after any presses.
 - If a profile passes, the menu can always be reached with presses of four buttons at most, none held
   for over ten seconds.
 - A verdict has findings for each of the device's models, in order, and for no others.
 - Each attempt to bind a reserved combination is listed, with the reserved binding that its press
   fires, and nothing else is listed as one.
 - Each sequence of presses in a verdict can be made on its model, and leads exactly to the mode that it names.
-- A verdict lists just the modes that are traps, just the modes and actions that no presses get to,
-  and the menu just when a player can get there and no press leaves it. The reason that it gives for
-  an unreachable action is true.
+  After a trap's, no presses lead on to the system menu. After a closed menu's, none lead out of it.
+- A verdict lists just the modes where some presses leave a player with no way to the menu, and the
+  menu just when some leave them there with no way out. Each is marked as depending on the way in
+  just when other presses lead to the same mode and leave a way.
+- A verdict lists just the modes and actions that no presses get to. The reason that it gives for an
+  unreachable action is true.
 - A binding that's listed as masked never fires in that mode, and its press fires the binding that's
   named. Every such binding that a player could try is listed, unless it's a game's attempt on a
   reserved combination, or it loses to the very same press in a higher layer that isn't reserved.
 
 The proofs start from the bindings that the parser has read, and stop at the verdict, before it's put
-into words. They're about the rules in "What a press does", and can't show that the firmware follows
-those.
+into words. They're about the rules above for moves and presses, and can't show that the firmware
+follows those.
 
 ## What's only tested
 - Reading the files, including the C code, and refusing unknown keys and missing values. Random valid
   files are spoiled at random places, and each has to be refused with the right message.
-- That a press within the limits is accepted, and the messages for one that isn't, or for a reserved
-  binding that can never fire.
+- That a press within the limits is accepted, and the messages for one that isn't, for a binding with
+  no move or action or with two moves, or for a reserved binding that can never fire.
 - That the printed report says what the verdict does, and the exit codes.
 - That the sequences are the shortest, that traps come nearest first, that nothing is listed twice,
   and which reason an unreachable action gets if several are true.
 - That a check finishes, and doesn't panic. 200 modes with 3,000 bindings, each for one mode or for
-  all of them, take under a second. Time and memory can grow with the square of the files' size.
+  all of them, take under a second for each model, even if the modes all open one another. Time and
+  memory can grow with the square of the files' size.
 
 On random files, the printed errors and warnings are compared with those of a slow player that tries
-every press, and that follows the report's directions.
+every press, on routes of up to eight presses, and that follows the report's directions.

@@ -8,6 +8,6 @@ mode=system,menu
 hold=power,ms=2000,do=power_off,reserved
 tap=home+r1,do=screenshot,reserved
 
-in=play,tap=home,to=system
+in=play,tap=home,open=system
 in=system,tap=a,do=choose
-in=system,tap=b,to=play
+in=system,tap=b,back

@@ -548,11 +548,12 @@ const examples = embed "../examples/"
 const readme: [u8] = embed "../README.md"
 
 test "README.md shows what the examples print" with scenarios {
+  command = "handheld.device {each("puzzle.profile racer.profile", "safari.profile")}"
   with_tool(() => {
     for (name, bytes) in examples { write_file(name, bytes) }
-    outcome = run_command("handheld.device puzzle.profile racer.profile")
+    outcome = run_command(command)
     expect outcome.exit_code == 1
     shown = outcome.stdout.lines().map(line => "    {line}\n").join("")
-    expect readme.contains("racer.profile\n{shown}\n")
+    expect readme.contains("{command}\n{shown}\n")
   })
 }

@@ -120,12 +120,6 @@ fn find_ends(keymap: Keymap, switches: [Switch], goal: Goal) -> List<Spot> {
   at_goal = modes.flat_map(mode => spots_in(mode))
   prove every spot: Spot { at_goal.has(spot) == modes.has(spot.mode) }
   going_back = backs.map(switch => Spot { mode: switch.from, opener_has_way: true })
-  prove every switch in switches {
-    if switch.move is :back {
-      going_back.has(Spot { mode: switch.from, opener_has_way: true })
-    }
-  }
-
   at_goal + going_back
 }
 

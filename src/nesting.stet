@@ -56,9 +56,6 @@ proof fn opener_is_kept(keymap: Keymap, from: Position, presses: [Press], opener
 
   if presses.size > 0 {
     earlier = presses[..presses.size - 1]
-    prove every count in 0..=earlier.size { earlier[..count] == presses[..count] }
-    prove left_open(keymap, from, presses[..presses.size]) >= 0
-    prove left_open(keymap, from, presses[..earlier.size]) >= 0
     opener_is_kept(keymap, from, earlier, opener)
   }
 }

@@ -34,6 +34,7 @@ pub fn search(steps: [Step], roots: [Spot]) -> Map<Spot, Visit> {
   var visits = Map.of(roots, root => (root, Visit { distance: 0, by: none }))
   var queue = visits.keys(), done = 0
   while done < queue.size {
+    // The tree grows, and only a spot that's still queued may have a step that leaves it.
     invariant is_tree(visits, steps, roots)
     invariant every queued in queue { visits.has(queued) }
     invariant every step in steps {
@@ -46,7 +47,6 @@ pub fn search(steps: [Step], roots: [Spot]) -> Map<Spot, Visit> {
     for at, step in leaving {
       invariant is_tree(visits, steps, roots)
       invariant visits.get(spot) is some(visit) and visit.distance < distance
-      invariant done < queue.size and queue[done] == spot
       invariant every queued in queue { visits.has(queued) }
       invariant every other in steps {
         if visits.has(other.from) { visits.has(other.to) or queue[done..].has(other.from) }

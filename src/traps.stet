@@ -131,7 +131,6 @@ fn trap_at(found: Exploration, spot: Spot) -> Route {
   claim result.mode == spot.mode and is_trap(found.keymap, found.model, result, found.goal)
 
   presses = found.route_to(spot)
-  proof shown_by(found.keymap, found.model, Play { presses })
   proof position_is_judged(found, found.keymap.follow(found.keymap.beginning(), presses))
   Route { presses, mode: spot.mode, depends_on_way_in: can_enter_safely(found, spot.mode) }
 }

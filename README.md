@@ -140,8 +140,9 @@ follows those.
 - That the sequences are the shortest, that traps come nearest first, that nothing is listed twice,
   and which reason an unreachable action gets if several are true.
 - That a check finishes, and doesn't panic. 200 modes with 3,000 bindings, each for one mode or for
-  all of them, take under a second for each model, even if the modes all open one another. Time and
-  memory can grow with the square of the files' size.
+  all of them, take under a second for each model, even if the modes all open one another. If each
+  binding lists all 200 in its `in`, it can be two seconds. Time and memory can grow with the
+  square of the files' size.
 
 On random files, the printed errors and warnings are compared with those of a slow player that tries
 every press, on routes of up to eight presses, and that follows the report's directions.

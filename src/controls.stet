@@ -2,7 +2,7 @@
 //
 // Asking the keymap would compare every pair of bindings again in every mode. But those with no
 // "in" are the same in all modes but the system menu, so they're compared with each other just
-// once.
+// once. So is a binding whose "in" names many modes.
 import ./keymap { Entry, Keymap }
 import ./presses { Press }
 import ./profiles { Model }
@@ -25,9 +25,31 @@ pub type Controls {
   pub readonly keymap: Keymap,
   pub readonly model: Model,
   fallbacks: List<Fallback?>,  // One for each entry, which is none if the model lacks its buttons.
+  takers: List<List<Int>?>,    // One for each entry, which is none unless it names many modes.
 }
   claim @fallbacks.size == @keymap.entries.size
   claim every at, fallback in @fallbacks { is_fallback(fallback, @keymap.entries, @model, at) }
+  claim @takers.size == @keymap.entries.size
+  claim every at, takers in @takers {
+    if takers is some(list) { are_the_takers(list, @keymap.entries, at) }
+  }
+
+// Beyond this many modes in its "in", it's quicker to compare a binding once with all the others.
+const few_modes = 4
+
+// The list has, in order, just the earlier entries whose combination this one's press makes.
+spec fn are_the_takers(takers: [Int], entries: [Entry], at: Int) -> Bool {
+  require 0 <= at < entries.size
+
+  press = entries[at].binding.press
+  takers.is_sorted()
+    and every taker in takers {
+      0 <= taker < at and press.makes(entries[taker].binding.press)
+    }
+    and every earlier in 0..at {
+      if press.makes(entries[earlier].binding.press) { takers.has(earlier) }
+    }
+}
 
 spec fn is_fallback(fallback: Fallback?, entries: [Entry], model: Model, at: Int) -> Bool {
   require 0 <= at < entries.size
@@ -82,7 +104,22 @@ pub fn Controls.new(keymap: Keymap, model: Model) -> Controls {
     if entry.layer is :game_plain { outside_menu.push(at) } else { everywhere.push(at) }
   }
 
-  Controls { keymap, model, fallbacks }
+  takers = List.filled_by(entries.size, at => find_takers(entries, at))
+  Controls { keymap, model, fallbacks, takers }
+}
+
+fn find_takers(entries: [Entry], at: Int) -> List<Int>? {
+  require 0 <= at < entries.size
+  claim if result is some(takers) { are_the_takers(takers, entries, at) }
+
+  binding = entries[at].binding
+  if (binding.modes else []).size <= few_modes { return none }
+  var takers = List<Int>()
+  for earlier in 0..at {
+    if binding.press.includes(entries[earlier].binding.press) { takers.push(earlier) }
+  }
+
+  takers
 }
 
 // Returns every trial that a player could make in this mode, in the keymap's order.
@@ -94,6 +131,7 @@ pub fn Controls.trials(self, mode: Text) -> List<Trial> {
 
   entries = @keymap.entries
   is_menu = mode == @keymap.menu
+  applies = entries.map(entry => @keymap.applies(entry, mode))
   var local = List<Int>(), trials = List<Trial>()
   for at, entry in entries {
     invariant every i in local { 0 <= i < at and @keymap.covers(entries[i], mode) }
@@ -105,10 +143,15 @@ pub fn Controls.trials(self, mode: Text) -> List<Trial> {
       if trial.tried < at and trial.is_true(@keymap, @model, mode) { trials.has(trial) }
     }
 
-    if not @keymap.applies(entry, mode) { continue }
+    if not applies[at] { continue }
     if @fallbacks[at] is some(fallback) {
-      limit = if is_menu { fallback.in_menu } else { fallback.elsewhere }
-      fired = first_taker(entries, local, entry.binding.press, limit)
+      fired = if @takers[at] is some(takers) {
+        takers.first_where(taker => applies[taker]) else at
+      } else {
+        limit = if is_menu { fallback.in_menu } else { fallback.elsewhere }
+        first_taker(entries, local, entry.binding.press, limit)
+      }
+
       trials.push(Trial { tried: at, fired })
     }
 

@@ -23,3 +23,17 @@ test "in the menu, a press passes over a game's plain bindings to the default th
   lost = Controls.new(keymap, lite()).trials(mode).filter(trial => trial.fired != trial.tried)
   expect lost.map(trial => (places[trial.tried], places[trial.fired])) == [("device:9", winner)]
 }
+
+test "a binding that names many modes loses in each to the first that takes its press there" {
+  keymap = layered([
+    "in=car,tap=l1,do=aim",
+    "in=play+car,tap=a,do=jump",
+    "in=play+car+boat+map+system,tap=l1+a,do=roll",
+    "in=boat,tap=a,do=row",
+    "mode=car\nmode=boat\nmode=map",
+  ])
+  places = keymap.entries.map(entry => entry.binding.place.describe())
+  (mode, winner) = each(("car", "game:1"), ("play", "game:2"), ("boat", "game:3"))
+  trials = Controls.new(keymap, lite()).trials(mode)
+  expect trials.map(trial => (places[trial.tried], places[trial.fired])).has(("game:3", winner))
+}

@@ -25,18 +25,20 @@ write_game() {
 
       print "in=system,tap=next,to=m0"
       for (m = 0; m < modes; m++) print "mode=m" m "\nin=m" m ",tap=next,to=m" (m + 1) % modes
+      for (m = 0; m < modes; m++) names = names "+m" m
       for (n = bindings; n > 0; n--) {
         if (presses == "combinations") line = "tap=" combination[n]
         if (presses == "holds") line = "hold=b0,ms=" (199 + n)
         if (presses == "pairs") line = "tap=" combination[int((n + 1) / 2)]
         if (presses == "same") line = "tap=b0"
         if (scope == "one_mode" || (scope == "mixed" && n % 2)) line = line ",in=m" n % modes
+        if (scope == "each_named_mode") line = line ",in=" substr(names, 2)
         print line ",do=action" n
       }
     }' > game
 }
 
-for scope in one_mode every_mode mixed; do
+for scope in one_mode every_mode each_named_mode mixed; do
   for presses in combinations holds pairs same; do
     echo "$scope, $presses"
     write_game $scope $presses

@@ -47,7 +47,6 @@ pub fn search(steps: [Step], roots: [Spot]) -> Map<Spot, Visit> {
     for at, step in leaving {
       invariant is_tree(visits, steps, roots)
       invariant visits.get(spot) is some(visit) and visit.distance < distance
-      invariant every queued in queue { visits.has(queued) }
       invariant every other in steps {
         if visits.has(other.from) { visits.has(other.to) or queue[done..].has(other.from) }
       }

@@ -1,9 +1,9 @@
 // What happens when a player of one model tries each binding's own press.
 //
 // Asking the keymap would compare every pair of bindings again in every mode. But those with no
-// "in" are the same in all modes but the system menu, so they're compared with each other just
-// once. So is a binding whose "in" names many modes.
-import ./keymap { Entry, Keymap }
+// "in" are the same in all modes of a kind, so they're compared with each other just once.
+// So is a binding whose "in" names many modes.
+import ./keymap { Entry, Keymap, ModeKind, lets_in }
 import ./presses { Press }
 import ./profiles { Model }
 
@@ -19,7 +19,7 @@ pub spec fn Trial.is_true(self, keymap: Keymap, model: Model, mode: Text) -> Boo
 }
 
 // The first earlier entry with no "in" that takes an entry's press, or else that entry itself.
-data Fallback { in_menu: Int, elsewhere: Int }
+data Fallback { in_exclusive: Int, in_menu: Int, elsewhere: Int }
 
 pub type Controls {
   pub readonly keymap: Keymap,
@@ -57,51 +57,66 @@ spec fn is_fallback(fallback: Fallback?, entries: [Entry], model: Model, at: Int
   press = entries[at].binding.press
   first = fallback else return not model.can_make(press)
   model.can_make(press)
-    and is_first_rival(first.in_menu, entries, at, true)
-    and is_first_rival(first.elsewhere, entries, at, false)
+    and is_first_rival(first.in_exclusive, entries, at, :exclusive)
+    and is_first_rival(first.in_menu, entries, at, :menu)
+    and is_first_rival(first.elsewhere, entries, at, :ordinary)
 }
 
-spec fn is_first_rival(first: Int, entries: [Entry], at: Int, is_menu: Bool) -> Bool {
+spec fn is_first_rival(first: Int, entries: [Entry], at: Int, kind: ModeKind) -> Bool {
   require 0 <= at < entries.size
 
   press = entries[at].binding.press
   0 <= first <= at
-    and (first == at or is_rival(entries[first], is_menu))
+    and (first == at or is_rival(entries[first], kind))
     and press.makes(entries[first].binding.press)
     and every earlier in 0..first {
-      not is_rival(entries[earlier], is_menu) or not press.makes(entries[earlier].binding.press)
+      not is_rival(entries[earlier], kind) or not press.makes(entries[earlier].binding.press)
     }
 }
 
 // The entry has no "in", and applies in this kind of mode.
-spec fn is_rival(entry: Entry, is_menu: Bool) -> Bool {
-  entry.binding.modes is none and not (is_menu and entry.layer is :game_plain)
+spec fn is_rival(entry: Entry, kind: ModeKind) -> Bool {
+  entry.binding.modes is none and lets_in(kind, entry.layer)
 }
 
 pub fn Controls.new(keymap: Keymap, model: Model) -> Controls {
   claim result.keymap == keymap and result.model == model
 
   entries = keymap.entries
-  var everywhere = List<Int>(), outside_menu = List<Int>(), fallbacks = List<Fallback?>()
+  var everywhere = List<Int>(), device_plain = List<Int>(), game_plain = List<Int>()
+  var fallbacks = List<Fallback?>()
   for at, entry in entries {
-    invariant every i in everywhere { 0 <= i < at and is_rival(entries[i], true) }
-    invariant every i in outside_menu { 0 <= i < at and is_rival(entries[i], false) }
-    invariant every i in 0..at { not is_rival(entries[i], true) or everywhere.has(i) }
+    invariant every i in everywhere { 0 <= i < at and is_rival(entries[i], :exclusive) }
+    invariant every i in device_plain { 0 <= i < at and is_rival(entries[i], :menu) }
+    invariant every i in game_plain { 0 <= i < at and is_rival(entries[i], :ordinary) }
+    invariant every i in 0..at { not is_rival(entries[i], :exclusive) or everywhere.has(i) }
     invariant every i in 0..at {
-      not is_rival(entries[i], false) or everywhere.has(i) or outside_menu.has(i)
+      not is_rival(entries[i], :menu) or everywhere.has(i) or device_plain.has(i)
+    }
+
+    invariant every i in 0..at {
+      not is_rival(entries[i], :ordinary)
+        or everywhere.has(i)
+        or device_plain.has(i)
+        or game_plain.has(i)
     }
 
     press = entry.binding.press
     if model.can_make(press) {
-      in_menu = first_taker(entries, everywhere, press, at)
-      elsewhere = first_taker(entries, outside_menu, press, in_menu)
-      fallbacks.push(Fallback { in_menu, elsewhere })
+      in_exclusive = first_taker(entries, everywhere, press, at)
+      in_menu = first_taker(entries, device_plain, press, in_exclusive)
+      elsewhere = first_taker(entries, game_plain, press, in_menu)
+      fallbacks.push(Fallback { in_exclusive, in_menu, elsewhere })
     } else {
       fallbacks.push(none)
     }
 
     if entry.binding.modes is not none { continue }
-    if entry.layer is :game_plain { outside_menu.push(at) } else { everywhere.push(at) }
+    match entry.layer {
+      :game_plain => game_plain.push(at)
+      :device_everywhere => device_plain.push(at)
+      else => everywhere.push(at)
+    }
   }
 
   takers = List.filled_by(entries.size, at => find_takers(entries, at))
@@ -130,7 +145,7 @@ pub fn Controls.trials(self, mode: Text) -> List<Trial> {
   }
 
   entries = @keymap.entries
-  is_menu = mode == @keymap.menu
+  kind = @keymap.kind_of(mode)
   applies = entries.map(entry => @keymap.applies(entry, mode))
   var local = List<Int>(), trials = List<Trial>()
   for at, entry in entries {
@@ -148,7 +163,12 @@ pub fn Controls.trials(self, mode: Text) -> List<Trial> {
       fired = if @takers[at] is some(takers) {
         takers.first_where(taker => applies[taker]) else at
       } else {
-        limit = if is_menu { fallback.in_menu } else { fallback.elsewhere }
+        limit = match kind {
+          :exclusive => fallback.in_exclusive
+          :menu => fallback.in_menu
+          :ordinary => fallback.elsewhere
+        }
+
         first_taker(entries, local, entry.binding.press, limit)
       }
 

@@ -37,3 +37,18 @@ test "a binding that names many modes loses in each to the first that takes its 
   trials = Controls.new(keymap, lite()).trials(mode)
   expect trials.map(trial => (places[trial.tried], places[trial.fired])).has(("game:3", winner))
 }
+
+test "in an exclusive mode, a press passes over both files' plain bindings, but not a reserved one" {
+  lines = [
+    "mode=keys,exclusive",
+    "tap=l1,do=mute",
+    "in=keys,tap=l1+a,do=shift",
+    "in=keys,hold=power,ms=3000,do=nap",
+  ].join("\n")
+  device = Device.parse("device", "{device_text}\n{lines}")
+  keymap = Keymap.new(device, Game.parse("game", "tap=a,do=jump\ntap=a+b,do=roll", device))
+  places = keymap.entries.map(entry => entry.binding.place.describe())
+  trials = Controls.new(keymap, lite()).trials("keys")
+  expect trials.map(trial => (places[trial.tried], places[trial.fired]))
+    == [("device:5", "device:5"), ("device:10", "device:10"), ("device:11", "device:5")]
+}

@@ -8,10 +8,21 @@ import ./reserved { no_reserved_is_masked, reserved_among }
 // From the top down. A game's plain bindings are those with no "in".
 pub type Layer = reserved | game_mode | game_plain | device_mode | device_everywhere
 
+// A system menu that's exclusive counts as exclusive.
+pub type ModeKind = ordinary | menu | exclusive
+
+// Reserved bindings have no "in", but no kind of mode may shut them out.
+pub table lets_in(kind: ModeKind, layer: Layer) -> Bool {
+  :menu      | :game_plain                       => false
+  :exclusive | :game_plain or :device_everywhere => false
+  _          | _                                 => true
+}
+
 pub data Entry { layer: Layer, binding: Binding }
 
 pub data Keymap {
   modes: List<Text>,
+  exclusive: Set<Text>,
   start: Text,
   menu: Text,
   entries: List<Entry>,  // By layer, and then by line.
@@ -34,6 +45,7 @@ pub fn Keymap.new(device: Device, game: Game) -> Keymap {
 
   Keymap {
     modes: device.modes + game.modes,
+    exclusive: device.exclusive,
     start: game.start else device.start,
     menu: device.menu,
     entries: reserved_layer(device) + ordinary_layers(device, game),
@@ -89,9 +101,12 @@ fn as_layer(layer: Layer, bindings: [Binding]) -> List<Entry> {
   bindings.map(binding => Entry { layer, binding })
 }
 
-// An entry applies where its binding says, but a game's plain bindings stay out of the system menu.
+// An entry applies where its binding says, but a game's plain bindings stay out of the system menu,
+// and both files' stay out of an exclusive mode.
 pub spec fn Keymap.covers(self, entry: Entry, mode: Text) -> Bool {
-  entry.binding.covers(mode) and not (entry.layer is :game_plain and mode == @menu)
+  entry.binding.covers(mode)
+    and not (entry.layer is :game_plain and mode == @menu)
+    and not (entry.layer is :game_plain | :device_everywhere and @exclusive.has(mode))
 }
 
 // The entry fires on this press, unless another comes before it.
@@ -99,10 +114,14 @@ spec fn Keymap.answers(self, entry: Entry, mode: Text, press: Press) -> Bool {
   @covers(entry, mode) and press.makes(entry.binding.press)
 }
 
+pub fn Keymap.kind_of(self, mode: Text) -> ModeKind {
+  if @exclusive.has(mode) { :exclusive } else if mode == @menu { :menu } else { :ordinary }
+}
+
 pub fn Keymap.applies(self, entry: Entry, mode: Text) -> Bool {
   claim result == @covers(entry, mode)
 
-  entry.binding.applies_in(mode) and not (entry.layer is :game_plain and mode == @menu)
+  entry.binding.applies_in(mode) and lets_in(@kind_of(mode), entry.layer)
 }
 
 // A press fires the first entry that matches it, and no other. Returns that entry's position.

@@ -58,3 +58,19 @@ test "a reserved combination beats whatever a game binds" {
   keymap = Keymap.new(device(), game(["mode=car", "in=car,{attempt},do=horn"]))
   expect keymap.action("car", each("hold=power,ms=2000", "hold=power+a,ms=3000")) == "power_off"
 }
+
+test "an exclusive mode has the bindings that name it, and neither file's plain ones" {
+  lines = "mode=keys,exclusive\ntap=l1,do=mute\nin=keys,tap=a,do=type\nin=keys,tap=b,do=erase"
+  typing = Device.parse("device", "{device_text}\n{lines}")
+  profile = Game.parse("game", "tap=a,do=jump\ntap=home,do=map\nin=keys,tap=b,do=undo", typing)
+  keymap = Keymap.new(typing, profile)
+  expect keymap.action("keys", "tap=a") == "type" and keymap.action("keys", "tap=b") == "undo"
+  expect keymap.fired("keys", press(each("tap=l1", "tap=home"))) is none
+  expect keymap.action("play", "tap=a") == "jump" and keymap.action("play", "tap=l1") == "mute"
+}
+
+test "a reserved combination still fires in an exclusive mode, even the start or the menu" {
+  mode = each("play", "system")
+  strict = Device.parse("device", device_text.replace("mode={mode}", "mode={mode},exclusive"))
+  expect Keymap.new(strict, Game {}).action(mode, "hold=power,ms=2000") == "power_off"
+}

@@ -5,21 +5,22 @@ import ./suboptions { Suboptions }
 // Something that a profile's author has to mend.
 pub data Mistake { message: Text }
 
-pub table Keyword | word: Text | needs_value: Bool {
-  model           | "model"    | true
-  buttons         | "buttons"  | true
-  mode            | "mode"     | true
-  start           | "start"    | false
-  menu            | "menu"     | false
-  tap             | "tap"      | true
-  hold            | "hold"     | true
-  ms              | "ms"       | true
-  in_modes        | "in"       | true
-  action          | "do"       | true
-  to              | "to"       | true
-  open            | "open"     | true
-  back            | "back"     | false
-  reserved        | "reserved" | false
+pub table Keyword | word: Text  | needs_value: Bool {
+  model           | "model"     | true
+  buttons         | "buttons"   | true
+  mode            | "mode"      | true
+  start           | "start"     | false
+  menu            | "menu"      | false
+  exclusive       | "exclusive" | false
+  tap             | "tap"       | true
+  hold            | "hold"      | true
+  ms              | "ms"        | true
+  in_modes        | "in"        | true
+  action          | "do"        | true
+  to              | "to"        | true
+  open            | "open"      | true
+  back            | "back"      | false
+  reserved        | "reserved"  | false
 }
 
 // A flag's value is empty.

@@ -15,6 +15,7 @@ pub fn Model.can_make(self, press: Press) -> Bool {
 pub data Device {
   models: List<Model>,
   modes: List<Text>,
+  exclusive: Set<Text>,
   start: Text,
   menu: Text,  // The mode that is the system menu.
   bindings: List<Binding>,
@@ -41,7 +42,14 @@ pub fn Device.parse(file: Str, text: Str) -> Device {
 
   messages = masked_reserved(draft.bindings)
   if not messages.is_empty() { fail Invalid { messages } }
-  Device { models: draft.models, modes: draft.modes.keys(), start, menu, bindings: draft.bindings }
+  Device {
+    models: draft.models,
+    modes: draft.modes.keys(),
+    exclusive: draft.exclusive,
+    start,
+    menu,
+    bindings: draft.bindings,
+  }
 }
 
 pub fn Game.parse(file: Str, text: Str, device: Device) -> Game {
@@ -58,6 +66,7 @@ type Draft {
   device_modes: Set<Text> = Set(),  // Those that a game inherits.
   models: List<Model> = [],
   modes: Set<Text> = Set(),
+  exclusive: Set<Text> = Set(),
   start: Text? = none,
   menu: Text? = none,
   bindings: List<Binding> = [],
@@ -138,7 +147,7 @@ fn Draft.add_model(edit self, options: Options) {
 }
 
 fn Draft.add_mode(edit self, options: Options) {
-  options.allow_only(:mode, [:start, :menu])
+  options.allow_only(:mode, [:start, :menu, :exclusive])
   name = options.name(:mode)
 
   // A game names one of the device's modes again only to start there.
@@ -148,6 +157,7 @@ fn Draft.add_mode(edit self, options: Options) {
 
   if options.has(:start) { mark(edit @start, :start, name) }
   if options.has(:menu) { mark(edit @menu, :menu, name) }
+  if options.has(:exclusive) { @exclusive.add(name) }
 }
 
 fn mark(edit marked: Text?, flag: Keyword, mode: Str) {

@@ -163,3 +163,18 @@ test "reserved bindings that can never fire are listed only if nothing else is w
 
   expect device_errors(text) == [message]
 }
+
+test "\"exclusive\" is a flag, and only for a mode's line" {
+  (line, message) = each(
+    ("mode=pause,exclusive=yes", `"exclusive" takes no value`),
+    ("mode=pause,exclusive,exclusive", `"exclusive" is given twice`),
+    ("tap=a,do=jump,exclusive", `"exclusive" doesn't go with "tap"`),
+    ("exclusive,hold=a,do=run", `"exclusive" doesn't go with "hold"`),
+    ("exclusive", `a line needs "tap", "hold", "mode" or "model"`),
+  )
+
+  expect game_errors([line]) == ["game:1: {message}"]
+  expect device_errors("{device_text}\n{line}") == ["device:8: {message}"]
+  expect device_errors("{device_text}\nmodel=mini,buttons=a,exclusive")
+    == [`device:8: "exclusive" doesn't go with "model"`]
+}

@@ -45,11 +45,19 @@ pub fn Keymap.new(device: Device, game: Game) -> Keymap {
 
   Keymap {
     modes: device.modes + game.modes,
-    exclusive: device.exclusive,
+    exclusive: exclusive_modes(device, game),
     start: game.start else device.start,
     menu: device.menu,
     entries: reserved_layer(device) + ordinary_layers(device, game),
   }
+}
+
+fn exclusive_modes(device: Device, game: Game) -> Set<Text> {
+  // A game changes the system menu only if it names it in "in".
+  names_menu = game.bindings.any(own => (own.modes else []).has(device.menu))
+  device.exclusive.union(
+    if names_menu { game.exclusive } else { game.exclusive.difference(Set.of([device.menu])) }
+  )
 }
 
 // The first reserved binding in the device's file whose combination this press makes.

@@ -22,7 +22,8 @@ pub data Device {
 }
 
 pub data Game {
-  modes: List<Text> = [],  // Those that it adds to the device's.
+  modes: List<Text> = [],        // Those that it adds to the device's.
+  exclusive: Set<Text> = Set(),  // Those that it marks, which may include one of the device's.
   start: Text? = none,
   bindings: List<Binding> = [],
 }
@@ -57,7 +58,7 @@ pub fn Game.parse(file: Str, text: Str, device: Device) -> Game {
   draft.read(file, text)
 
   modes = draft.modes.difference(draft.device_modes).keys()
-  Game { modes, start: draft.start, bindings: draft.bindings }
+  Game { modes, exclusive: draft.exclusive, start: draft.start, bindings: draft.bindings }
 }
 
 // What has been read of a file so far.

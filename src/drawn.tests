@@ -29,6 +29,8 @@ pub data Drawn {
   start: Int,
   menu: Int,
   lines: List<Line>,
+  device_exclusive: List<Int> = [],  // The modes that each file marks.
+  game_exclusive: List<Int> = [],
 }
 
 pub const modes: List<Int> = [0, 1, 2, 3]
@@ -190,6 +192,24 @@ pub fn draw_maze(edit rng: Rng) -> Drawn {
 // Adds a reserved binding at the end of the device's file, which may make that invalid.
 pub fn Drawn.reserve(edit self, edit rng: Rng) {
   @lines.push(@device.bind(edit rng, :reserved, [@menu]))
+}
+
+// Adds "exclusive" to about half of the lines that declare a mode or name it again.
+pub fn Drawn.mark_exclusive(edit self, edit rng: Rng) {
+  @device_exclusive = @device.mark_exclusive(edit rng)
+  @game_exclusive = @game.mark_exclusive(edit rng)
+}
+
+fn File.mark_exclusive(edit self, edit rng: Rng) -> List<Int> {
+  var marked = List<Int>()
+  for edit row in @rows {
+    mode = modes.first_where(own => row.options.has("mode=m{own}")) else continue
+    if rng.below(2) == 0 { continue }
+    row.options.insert(rng.below(row.options.size + 1), "exclusive")
+    marked.push(mode)
+  }
+
+  marked
 }
 
 pub type Damage = unknown_key_added | key_misspelled | bare_key_added | value_removed

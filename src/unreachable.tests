@@ -51,3 +51,17 @@ test "from a start in the menu, a plain binding's taker is the one in the neares
   expect obstacles(lines + ["in=play,tap=l1,to=car"], "jump") == ["game:4"]
   expect obstacles(lines + ["in=system,tap=b,to=car", "in=car,tap=b,to=play"], "jump") == ["game:5"]
 }
+
+test "a plain binding's taker is in the nearest mode that isn't exclusive" {
+  lines: List<Text> = [
+    "mode=title,start,exclusive",
+    "mode=intro,exclusive",
+    "mode=car",
+    "in=title,tap=a,to=intro",
+    "in=intro,tap=a,to=car",
+    "in=car,tap=a,to=play",
+    "in=play,tap=a,do=roll",
+    "tap=a,do=jump",
+  ]
+  expect obstacles(lines, "jump") == ["game:6"]
+}

@@ -23,7 +23,14 @@ data Player { files: Drawn, buttons: List<Int> }
 
 fn Player.has(self, line: Line, mode: Int) -> Bool {
   if not line.only_in.is_empty() { return line.only_in.has(mode) }
-  line.owner is not :game or mode != @files.menu
+  if line.owner is :reserved { return true }
+  not @is_exclusive(mode) and (line.owner is :device or mode != @files.menu)
+}
+
+fn Player.is_exclusive(self, mode: Int) -> Bool {
+  if @files.device_exclusive.has(mode) { return true }
+  if not @files.game_exclusive.has(mode) { return false }
+  mode != @files.menu or @files.lines.any(line => line.owner is :game and line.only_in.has(mode))
 }
 
 fn Player.press(self, mode: Int, buttons: [Int], ms: Int) -> Line? {
@@ -137,31 +144,20 @@ fn Player.masks(self, mode: Int) -> List<Text> {
   })
 }
 
-// The nearest mode that has a line with no "in". If that's not the start, it's one press from the
-// menu, and the first binding that leaves the menu settles a tie.
-fn Player.nearest_mode(self, line: Line) -> Int {
-  if @has(line, @files.start) { return @files.start }
-  start = State { mode: @files.start }
-  @fired_in_order(start.mode)
-      .filter_map(exit => start.after(try exit.jump).mode)
-      .first_where(mode => mode != start.mode)
-    else panic("another mode was reached")
-}
-
-// Why a line never fires.
+// Why a line never fires. The modes that were reached come nearest first.
 fn Player.reason(self, line: Line, reached: [Int]) -> Text {
   missing = line.buttons.filter(button => not @buttons.has(button))
   if not missing.is_empty() { return "needs {joined(missing)}, which this model lacks" }
-  if not reached.any(mode => @has(line, mode)) { return "is in no reachable mode" }
+  nearest = reached.first_where(mode => @has(line, mode)) else return "is in no reachable mode"
 
-  mode = line.only_in.first_where(named => reached.has(named)) else @nearest_mode(line)
+  mode = line.only_in.first_where(named => reached.has(named)) else nearest
   winner = @press(mode, line.buttons, line.ms) else panic("a line answers its own press")
   "loses to {winner.shown()}"
 }
 
 // The errors and warnings that this model should get, in any order.
 fn Player.findings(self, tour: Tour) -> List<Text> {
-  reached = modes.filter(mode => not tour.states_in(mode).is_empty())
+  reached = Set.of(tour.distances.keys().map(state => state.mode)).keys()
   var findings = reached.flat_map(mode => @masks(mode))
   for mode in modes {
     states = tour.states_in(mode)
@@ -255,6 +251,12 @@ test "they agree on modes that open one another too" (seed: u64) {
   expect_agreement(draw_maze(edit rng))
 }
 
+test "they agree on exclusive modes too" (seed: u64) {
+  var rng = random.new(seed), files = draw(edit rng)
+  files.mark_exclusive(edit rng)
+  expect_agreement(files)
+}
+
 // Otherwise the tests above could go on passing after the drawn files had stopped trying something.
 test "the drawn files get every kind of verdict and finding" {
   var rng = random.new(1)
@@ -280,6 +282,20 @@ test "the drawn mazes get findings that depend on the way in" {
   reports = List.filled_by(300, _ => report_on(draw_maze(edit rng)))
   words = each("PASS", "is a trap,", "is a trap when", "can't be left\n", "can't be left when")
   expect reports.count(text => text.contains(words)) >= 3
+}
+
+test "either file's exclusive modes often change a drawn report" {
+  var rng = random.new(1), by_device = 0, by_game = 0
+  for _ in 0..100 {
+    plain = draw(edit rng)
+    var marked = copy plain
+    marked.mark_exclusive(edit rng)
+    before = report_on(plain)
+    if report_on(Drawn { ..plain, device: marked.device }) != before { by_device += 1 }
+    if report_on(Drawn { ..plain, game: marked.game }) != before { by_game += 1 }
+  }
+
+  expect by_device >= 10 and by_game >= 10
 }
 
 test "a device is refused just when a player can't fire one of its reserved lines" (seed: u64) {

@@ -50,3 +50,12 @@ for scope in one_mode every_mode each_named_mode mixed; do
     esac
   done
 done
+
+# With every mode exclusive, each plain binding has to be looked for in all of them.
+write_game every_mode combinations
+sed -i 's/^mode=.*/&,exclusive/' game
+code=0
+timeout 20 "$PROGRAM" device game > out || code=$?
+[ "$code" = 1 ] || { echo "exclusive: too slow, or exit code $code"; exit 1; }
+[ "$(grep -c 'is a trap' out)" -eq "$modes" ]
+[ "$(grep -c 'is in no reachable mode' out)" -eq "$bindings" ]

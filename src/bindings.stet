@@ -21,6 +21,11 @@ pub spec fn Binding.covers(self, mode: Text) -> Bool {
   @modes is none or any named in (@modes else []) { named == mode }
 }
 
+// The binding has an "in", and names this mode there.
+pub spec fn Binding.names(self, mode: Text) -> Bool {
+  any named in (@modes else []) { named == mode }
+}
+
 // The binding is for this press, in this mode.
 pub spec fn Binding.answers(self, mode: Text, press: Press) -> Bool {
   @covers(mode) and press.makes(@press)

@@ -80,7 +80,7 @@ spec fn is_rival(entry: Entry, kind: ModeKind) -> Bool {
 }
 
 pub fn Controls.new(keymap: Keymap, model: Model) -> Controls {
-  claim result.keymap == keymap and result.model == model
+  claim identical(result.keymap, keymap) and result.model == model
 
   entries = keymap.entries
   var everywhere = List<Int>(), device_plain = List<Int>(), game_plain = List<Int>()
@@ -146,7 +146,7 @@ pub fn Controls.trials(self, mode: Text) -> List<Trial> {
 
   entries = @keymap.entries
   kind = @keymap.kind_of(mode)
-  applies = entries.map(entry => @keymap.applies(entry, mode))
+  applies = entries.map(entry => entry.applies_in(mode, kind))
   var local = List<Int>(), trials = List<Trial>()
   for at, entry in entries {
     invariant every i in local { 0 <= i < at and @keymap.covers(entries[i], mode) }
@@ -169,9 +169,11 @@ pub fn Controls.trials(self, mode: Text) -> List<Trial> {
           :ordinary => fallback.elsewhere
         }
 
+        prove is_first_rival(limit, entries, at, kind)
         first_taker(entries, local, entry.binding.press, limit)
       }
 
+      prove @keymap.fired(mode, entry.binding.press) == fired
       trials.push(Trial { tried: at, fired })
     }
 

@@ -46,7 +46,7 @@ pub type Exploration {
   ends: ProofOnly<List<Spot>>,
   to_ends: ProofOnly<Map<Spot, Visit>>,
 }
-  claim @controls.keymap == @keymap and @controls.model == @model
+  claim identical(@controls.keymap, @keymap) and @controls.model == @model
   claim are_the_switches(@switches, @keymap, @model)
   claim are_the_ends(@ends, @keymap, @switches, @goal)
   claim are_the_steps(@backward.map(step => step.reversed()), @switches, Set())
@@ -57,21 +57,23 @@ pub type Exploration {
   claim is_closed(@from_start, @forward)
 
 pub fn Exploration.new(keymap: Keymap, model: Model) -> Exploration {
-  claim result.keymap == keymap and result.model == model and result.goal is :menu
+  claim identical(result.keymap, keymap) and result.model == model and result.goal is :menu
 
   controls = Controls.new(keymap, model)
   explore(controls, all_switches(controls), :menu)
 }
 
 pub fn Exploration.toward(self, goal: Goal) -> Exploration {
-  claim result.keymap == @keymap and result.model == @model and result.goal == goal
+  claim identical(result.keymap, @keymap) and result.model == @model and result.goal == goal
 
   explore(@controls, @switches, goal)
 }
 
 fn explore(take controls: Controls, take switches: List<Switch>, goal: Goal) -> Exploration {
   proved require are_the_switches(switches, controls.keymap, controls.model)
-  claim result.keymap == controls.keymap and result.model == controls.model and result.goal == goal
+  claim identical(result.keymap, controls.keymap)
+    and result.model == controls.model
+    and result.goal == goal
 
   keymap = controls.keymap
 

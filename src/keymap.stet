@@ -20,6 +20,10 @@ pub table lets_in(kind: ModeKind, layer: Layer) -> Bool {
 
 pub data Entry { layer: Layer, binding: Binding }
 
+pub fn Entry.applies_in(self, mode: Text, kind: ModeKind) -> Bool {
+  @binding.applies_in(mode) and lets_in(kind, @layer)
+}
+
 pub data Keymap {
   modes: List<Text>,
   exclusive: Set<Text>,
@@ -31,6 +35,10 @@ pub data Keymap {
 pub fn Keymap.new(device: Device, game: Game) -> Keymap {
   claim result.menu == device.menu and result.start == (game.start else device.start)
   claim result.modes == device.modes + game.modes
+  claim every mode: Text {
+    result.exclusive.has(mode) == is_exclusive(device, game, mode)
+  }
+
   spec reserved = reserved_among(device.bindings)
   claim result.entries.size >= reserved.size
   claim every at, binding in reserved { result.entries[at] == Entry { layer: :reserved, binding } }
@@ -52,7 +60,15 @@ pub fn Keymap.new(device: Device, game: Game) -> Keymap {
   }
 }
 
+// Either file can make a mode exclusive. For the system menu, a game also has to name it in "in".
+spec fn is_exclusive(device: Device, game: Game, mode: Text) -> Bool {
+  may_change = mode != device.menu or any own in game.bindings { own.names(mode) }
+  device.exclusive.has(mode) or (game.exclusive.has(mode) and may_change)
+}
+
 fn exclusive_modes(device: Device, game: Game) -> Set<Text> {
+  claim every mode: Text { result.has(mode) == is_exclusive(device, game, mode) }
+
   // A game changes the system menu only if it names it in "in".
   names_menu = game.bindings.any(own => (own.modes else []).has(device.menu))
   device.exclusive.union(
@@ -129,7 +145,7 @@ pub fn Keymap.kind_of(self, mode: Text) -> ModeKind {
 pub fn Keymap.applies(self, entry: Entry, mode: Text) -> Bool {
   claim result == @covers(entry, mode)
 
-  entry.binding.applies_in(mode) and lets_in(@kind_of(mode), entry.layer)
+  entry.applies_in(mode, @kind_of(mode))
 }
 
 // A press fires the first entry that matches it, and no other. Returns that entry's position.
@@ -191,10 +207,12 @@ pub proof fn reserved_bindings_fire(device: Device, game: Game, mode: Text, own:
   no_game_overrides_reserved(device, game, mode, own.press)
 }
 
-// One of the game's bindings is for this press. In the system menu, only one with "in" counts.
+// One of the game's bindings is for this press. In the system menu or an exclusive mode, only one
+// with "in" counts.
 spec fn game_binds(device: Device, game: Game, mode: Text, press: Press) -> Bool {
+  is_ordinary = mode != device.menu and not is_exclusive(device, game, mode)
   any own in game.bindings {
-    own.answers(mode, press) and (mode != device.menu or own.modes is not none)
+    own.answers(mode, press) and (is_ordinary or own.modes is not none)
   }
 }
 
@@ -207,11 +225,16 @@ pub proof fn game_beats_defaults(device: Device, game: Game, mode: Text, press: 
   }
 }
 
-// A default still works wherever the game doesn't bind the press.
+// A default still works wherever the game doesn't bind the press. In an exclusive mode, it has to
+// name that mode or be reserved.
 pub proof fn defaults_are_kept(device: Device, game: Game, mode: Text, press: Press) {
   spec keymap = Keymap.new(device, game)
-  claim if any default in device.bindings { default.answers(mode, press) }
-      and not game_binds(device, game, mode, press) {
+  spec device_binds = any default in device.bindings {
+    default.answers(mode, press)
+      and (default.names(mode) or default.is_reserved or not is_exclusive(device, game, mode))
+  }
+
+  claim if device_binds and not game_binds(device, game, mode, press) {
     keymap.fired(mode, press) is some(at) and device.bindings.has(keymap.entries[at].binding)
   }
 }
@@ -233,4 +256,40 @@ pub proof fn menu_is_left_alone(device: Device, game: Game, press: Press) {
       layered.after(position, press) == bare.after(position, press)
     }
   }
+}
+
+// In an exclusive mode, a press fires only a binding that names the mode, or a reserved one.
+pub proof fn exclusive_mode_has_the_buttons(device: Device, game: Game, mode: Text, press: Press) {
+  require is_exclusive(device, game, mode)
+  claim if Keymap.new(device, game).binding_for(mode, press) is some(binding) {
+    binding.names(mode) or (binding.is_reserved and device.bindings.has(binding))
+  }
+}
+
+// If either file marks a mode exclusive, even the menu, whatever fires there without naming it is
+// the device's.
+pub proof fn game_has_to_name_exclusive_mode(device: Device, game: Game, mode: Text, press: Press) {
+  require device.exclusive.has(mode) or game.exclusive.has(mode)
+  claim if Keymap.new(device, game).binding_for(mode, press) is some(binding) {
+    binding.names(mode) or device.bindings.has(binding)
+  }
+}
+
+// Whichever other modes the two files mark as exclusive, a press in this one fires the same
+// binding.
+pub proof fn other_modes_are_left_alone(
+  device: Device,
+  game: Game,
+  by_device: Set<Text>,
+  by_game: Set<Text>,
+  mode: Text,
+  press: Press,
+) {
+  require by_device.has(mode) == device.exclusive.has(mode)
+  require by_game.has(mode) == game.exclusive.has(mode)
+
+  spec before = Keymap.new(device, game)
+  spec after =
+    Keymap.new(Device { ..device, exclusive: by_device }, Game { ..game, exclusive: by_game })
+  claim after.binding_for(mode, press) == before.binding_for(mode, press)
 }

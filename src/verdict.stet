@@ -29,7 +29,7 @@ pub fn Verdict.passes(self) -> Bool {
 
 pub fn check_game(device: Device, game: Game) -> Verdict {
   spec layered = Keymap.new(device, game)
-  claim result.keymap == layered
+  claim identical(result.keymap, layered)
   claim result.passes()
     == (respects_reserved(device, game)
       and every model in device.models { is_safe(layered, model, :menu) })

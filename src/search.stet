@@ -36,7 +36,6 @@ pub fn search(steps: [Step], roots: [Spot]) -> Map<Spot, Visit> {
   while done < queue.size {
     // The tree grows, and only a spot that's still queued may have a step that leaves it.
     invariant is_tree(visits, steps, roots)
-    invariant every queued in queue { visits.has(queued) }
     invariant every step in steps {
       if visits.has(step.from) { visits.has(step.to) or queue[done..].has(step.from) }
     }

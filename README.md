@@ -34,7 +34,7 @@ start of a line or after a space begins a comment.
 | Line | Meaning |
 |-|-|
 | `model=lite,buttons=a+b+home` | A model and its buttons, however many. Device only. |
-| `mode=play` | A mode. Add `start` if the player begins there, and `menu` (device only) if it's the system menu. A game's `start` replaces the device's. |
+| `mode=play` | A mode. Add `start` if the player begins there, `menu` (device only) if it's the system menu, and `exclusive` if it has the buttons to itself. A game's `start` replaces the device's. |
 | `tap=l1+a,…` | A binding for a tap of a button or a combination. |
 | `hold=y,ms=800,…` | A binding for a hold of 200 to 10000 milliseconds. Without `ms`, it's 500. |
 
@@ -42,6 +42,29 @@ A binding has four buttons at most, and `do=ACTION`, a move or both. Its action 
 fires. The device may mark one `reserved`. With `in=MODE+MODE…`, it applies in just those modes.
 Without, a device's binding applies in every mode, and a game's in every mode but the system menu,
 even if the player starts there. So a game changes the menu only by naming it in `in`.
+Neither applies in an exclusive mode, unless it's reserved.
+
+## Giving a mode the buttons to itself
+Either file may mark a mode `exclusive`. Only the bindings that name it in `in` apply there, and the
+reserved ones, which nothing can turn off. Any other press does nothing. In climber.profile, A
+doesn't jump while the game is paused:
+
+    mode=pause,exclusive
+
+    tap=a,do=jump
+    tap=select,open=pause
+    in=pause,tap=b,back
+
+The way out has to apply there too. Without its `in=pause`, pause would be a trap.
+
+    $ ../tmp/main handheld.device climber.profile
+    climber.profile: PASS
+      model lite: ok
+      model pro: ok
+
+A game that starts in one of the device's modes may make it exclusive, for that game alone, as in
+`mode=play,start,exclusive`. Leaving the flag off doesn't undo the device's own. On the system menu,
+a game's `exclusive` counts only if one of its bindings names the menu in `in`.
 
 ## Opening a mode, and going back
 A binding has at most one of these moves.
@@ -109,6 +132,9 @@ and with any number of modes remembered.
   game and mode.
 - Unless a game names the system menu in `in`, each press there fires the same binding, and leads to
   the same mode with the same ones remembered, as it does with no game.
+- In an exclusive mode, a press fires only a binding that names the mode in `in`, or one of the
+  device's reserved ones. So none of a game's bindings fires there unless it names the mode.
+- Making a mode exclusive, in either file, never changes which binding a press fires in another mode.
 - A profile passes exactly when the game binds no reserved combination and, on every model, the
   system menu can still be reached after any presses.
 - If a profile passes, the menu can always be reached with presses of four buttons at most, none held

@@ -744,11 +744,13 @@ const examples = embed "../examples/"
 const readme: [u8] = embed "../README.md"
 
 test "README.md shows what the examples print" with scenarios {
-  command = "handheld.device {each("puzzle.profile racer.profile", "safari.profile")}"
+  (games, exit_code) =
+    each(("puzzle.profile racer.profile", 1), ("safari.profile", 1), ("climber.profile", 0))
+  command = "handheld.device {games}"
   with_tool(() => {
     for (name, bytes) in examples { write_file(name, bytes) }
     outcome = run_command(command)
-    expect outcome.exit_code == 1
+    expect outcome.exit_code == exit_code
     shown = outcome.stdout.lines().map(line => "    {line}\n").join("")
     expect readme.contains("{command}\n{shown}\n")
   })

@@ -117,9 +117,15 @@ So write `tap=l1+a` above `tap=a`, and a long hold above a short one. A device's
 reserved binding's own press matches a reserved binding on an earlier line, since it could never fire.
 
 ## What's proved
-These hold for every device and game as they were read, and for any presses that a model can make,
-whether or not a file mentions them. That's any number of its buttons at once, held for any time,
-and with any number of modes remembered.
+The proofs start from the bindings that the parser has read. They stop at the verdict, which is what
+the checker has found, before it's put into words. They're about the rules above for moves and
+presses, and can't show that the firmware follows those.
+
+They hold for every device and game, and for any presses that a model can make, whether or not a file
+mentions them. That's any number of its buttons at once, held for any time, and with any number of
+modes remembered.
+
+What a press does:
 
 - A press fires the first binding that applies in the mode and matches it, in the order above. No
   binding from either file is dropped or added.
@@ -129,33 +135,39 @@ and with any number of modes remembered.
 - A press that makes a reserved combination fires the first reserved binding that it matches, in any
   game and mode.
 - If a device's file is accepted, each reserved binding's own press fires that very binding, in any
-  game and mode.
-- Unless a game names the system menu in `in`, each press there fires the same binding, and leads to
-  the same mode with the same ones remembered, as it does with no game.
+  game and mode. That doesn't mean that any one model has all of its buttons.
+- Unless a game names the system menu in `in`, each press there does just what it does with no game,
+  even if the game marks the menu `exclusive`.
 - In an exclusive mode, a press fires only a binding that names the mode in `in`, or one of the
   device's reserved ones. So none of a game's bindings fires there unless it names the mode.
 - Making a mode exclusive, in either file, never changes which binding a press fires in another mode.
+
+When a profile passes:
+
 - A profile passes exactly when the game binds no reserved combination and, on every model, the
-  system menu can still be reached after any presses.
+  system menu can still be reached after any presses. That doesn't mean that the menu's usual buttons
+  still work, or that the player can get back to the game.
 - If a profile passes, the menu can always be reached with presses of four buttons at most, none held
   for over ten seconds.
-- A verdict has findings for each of the device's models, in order, and for no others.
-- Each attempt to bind a reserved combination is listed, with the reserved binding that its press
-  fires, and nothing else is listed as one.
-- Each sequence of presses in a verdict can be made on its model, and leads exactly to the mode that it names.
-  After a trap's, no presses lead on to the system menu. After a closed menu's, none lead out of it.
-- A verdict lists just the modes where some presses leave a player with no way to the menu, and the
-  menu just when some leave them there with no way out. Each is marked as depending on the way in
-  just when other presses lead to the same mode and leave a way.
-- A verdict lists just the modes and actions that no presses get to. The reason that it gives for an
-  unreachable action is true.
-- A binding that's listed as masked never fires in that mode, and its press fires the binding that's
-  named. Every such binding that a player could try is listed, unless it's a game's attempt on a
-  reserved combination, or it loses to the very same press in a higher layer that isn't reserved.
 
-The proofs start from the bindings that the parser has read, and stop at the verdict, before it's put
-into words. They're about the rules above for moves and presses, and can't show that the firmware
-follows those.
+What a verdict lists:
+
+- It has findings for each of the device's models, in order, and for no others.
+- It lists exactly the game's attempts to bind a reserved combination, each with the reserved binding
+  that fires instead.
+- It lists exactly the traps. It says that the menu can't be left exactly when some presses leave a
+  player there with no way out.
+- For each of those traps, and a menu that can't be left, it gives presses that the model can make.
+  They lead exactly to the mode that's named, and leave the player stuck. It adds "when entered this
+  way" exactly when other presses lead to the same mode and don't leave them stuck.
+- It lists as unreachable exactly the modes and actions that no presses get to. The reason that it
+  gives for an unreachable action is true.
+- A binding that it lists as masked never fires in that mode, and its press fires the binding that's
+  named.
+- It lists every masked binding that a player could try, with two exceptions. One is a game's attempt
+  on a reserved combination, which is an error instead. The other is a binding that's replaced: it
+  loses to one for the very same press, which isn't reserved, and which comes first in the order
+  above, not merely by line.
 
 ## What's only tested
 - Reading the files, including the C code, and refusing unknown keys and missing values. Random valid

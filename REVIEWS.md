@@ -49,3 +49,52 @@ Each of these follows README.md or NOTES.md, but could hurt a user. The first th
 7. **A reserved combination that no model can press is accepted.** If one model has only `a+home`,
    and the other only `l4+home`, `tap=a+l4,open=system,reserved` gets no warning, since it has no
    `do`. It isn't counted as a way to the menu.
+
+## 2027-01-08, a second look at the same code (4a628bb)
+No bug found. This review looked where the one above didn't.
+
+### Tried, on the built program
+- 100,000 games and 10,000 devices, made by damaging the examples at random, against a separate
+  parser that isn't committed. Both accepted the same 20,228 files, and refused the rest at the same
+  lines. The messages' wording wasn't compared.
+- The build from before exclusive modes (0699195), on 15 large profiles that don't use the flag. The
+  reports were the same, and the times were within a quarter of each other, in single runs.
+- 3,000 buttons took under a second, 5,000 models 1.2 s, and 40,000 games in one run 3.6 s. The
+  slowest was 20,000 bindings that all name the same four modes, at 32 s. The most memory was 2 GB,
+  for 50 models with 3,000 bindings masked in 200 modes.
+- A file replaced, removed or created during a run, and a folder or a link swapped. Each verdict was
+  about the file as it stood when its turn came.
+- A run stopped for 12 s, and 32 runs at once. Killing the C code's process ends the run with a
+  message, no verdict for that file, and exit code 101.
+- Odd command lines, closed standard streams, a full standard error, no environment, one processor,
+  few file descriptors, a link to the program on the PATH, and a missing main.foreign.
+- UTF-16, two profiles joined, a byte order mark in mid-file, and a line of 50 million commas.
+  A form feed or an extra CR at the very end of a comment is accepted as white space. NOTES.md reads
+  more strictly, but nothing can hide there.
+
+### For the owner to decide
+These follow README.md and NOTES.md too. The owner has already accepted 6 and 7 above, in the tickets
+at 6099add and 694775e.
+
+8. **The only way to the menu can need a release timed to the millisecond.** On the device below,
+   the game `hold=home,ms=501,do=map` is PASS and ok. Home now opens the menu only if it's let go at
+   exactly 500 ms, so a real player is trapped. With `ms=500` the game fails. Likewise, on
+   examples/handheld.device, `mode=p,start` with `hold=power,ms=1999,to=play` is PASS and ok, though
+   one more millisecond powers off. Should a hold count only if it leaves some time to let go?
+
+       model=lite,buttons=a+b+home
+       mode=play,start
+       mode=system,menu
+       hold=home,open=system
+       in=system,tap=b,back
+
+9. **A game's action can hide the loss of the device's action of the same name.** On
+   examples/handheld.device, `in=system,tap=a,do=buy` gets a warning that `choose` is unreachable.
+   Adding `tap=x,do=choose` makes it ok, though nothing can be chosen in the menu. This is the
+   silence in 1, without `exclusive`.
+10. **A move that `exclusive` turns off gets no warning, if there's another way out.** On
+    examples/handheld.device, `mode=pause,exclusive`, `tap=select,open=pause`,
+    `in=pause,tap=a,to=play` and `tap=b,back` is PASS and ok, though B doesn't close the pause screen.
+11. **Exit code 0 doesn't show that any game was checked.** A script whose list of games comes out
+    empty checks just the defaults. With `*` for the games, a file named `-h` prints the help and
+    exits with 0, even beside a failing profile. Putting `--` before the files avoids that.

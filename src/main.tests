@@ -740,6 +740,87 @@ test "a reserved combination is a way out of an exclusive mode, and can't be bou
   })
 }
 
+// A device whose menu is opened by a hold.
+const held_home = """
+  model=lite,buttons=a+b+x+y+home+power
+  mode=play,start
+  mode=system,menu
+  hold=home,open=system
+  in=system,tap=a,do=choose
+  tap=b,back
+  """
+
+const held_home_pro = "{held_home}\n{power_off}\nmodel=pro,buttons=a+b+x+y+home+power+l4"
+const lite_ok = "game: PASS\n  model lite: ok\n"
+
+test "the hold that opens the menu has to leave 200 ms to let go" with scenarios {
+  spare = each(1, 199)
+  with_tool(() => {
+    expect check_with(held_home, ["hold=home,ms={500 + spare},do=map"]) == CommandResult {
+      exit_code: 1,
+      stdout: """
+        game: FAIL
+          model lite:
+            error: hold home 500ms (dev:4) leaves only {spare}ms to let go before hold home {500 + spare}ms (game:1) in play
+
+        """,
+    }
+
+    expect check_with(held_home, ["hold=home+x,ms=501,do=zoom", "hold=home,ms=700,do=map"])
+      == CommandResult { stdout: lite_ok }
+  })
+}
+
+test "a tight hold is only a warning if a late release loses no move" with scenarios {
+  game: List<Text> = [
+    "mode=bag",
+    "tap=y,open=bag",
+    "hold=home,ms=600,open=system",
+    "hold=a,ms=450,do=throw",
+    "hold=x,ms=400,do=kick",
+    "hold=a+x,ms=300,do=aim",
+  ]
+
+  with_tool(() => {
+    expect check_with(held_home, game) == CommandResult {
+      stdout: """
+        game: PASS
+          model lite:
+            warning: hold a+x 300ms (game:6) leaves only 100ms to let go before hold x 400ms (game:5) in play, bag
+            warning: hold home 500ms (dev:4) leaves only 100ms to let go before hold home 600ms (game:3) in play, bag
+
+        """,
+    }
+  })
+}
+
+test "a reserved hold may take over, and a hold is tight only on a model that has its buttons"
+    with scenarios {
+  game: List<Text> = [
+    "mode=title,start",
+    "in=title,hold=power,ms=1999,to=play",
+    "hold=l4,ms=550,do=sprint",
+    "hold=l4,do=jog",
+  ]
+
+  with_tool(() => {
+    expect check_with(held_home_pro, game) == CommandResult {
+      exit_code: 1,
+      stdout: """
+        game: FAIL
+          model lite:
+            error: hold power 1999ms (game:2) leaves only 1ms to let go before hold power 2000ms (dev:7) in title
+            warning: action sprint is unreachable: hold l4 550ms (game:3) needs l4, which this model lacks
+            warning: action jog is unreachable: hold l4 500ms (game:4) needs l4, which this model lacks
+          model pro:
+            error: hold power 1999ms (game:2) leaves only 1ms to let go before hold power 2000ms (dev:7) in title
+            warning: hold l4 500ms (game:4) leaves only 50ms to let go before hold l4 550ms (game:3) in title, play
+
+        """,
+    }
+  })
+}
+
 const examples = embed "../examples/"
 const readme: [u8] = embed "../README.md"
 

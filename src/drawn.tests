@@ -37,8 +37,8 @@ pub const modes: List<Int> = [0, 1, 2, 3]
 pub const button_names: List<Text> = ["a", "b", "c"]
 const all_buttons: List<Int> = [0, 1, 2]
 
-// A tap, and holds on either side of the default, which is 500.
-const times: List<Int> = [0, 0, 499, 500, 501]
+// A tap, holds on either side of the default, which is 500, and one that's 199 to 201 ms longer.
+const times: List<Int> = [0, 0, 499, 500, 501, 700]
 
 pub fn File.text(self) -> Text {
   @rows.map(row => "{row.indent}{row.options.join(",")}{row.end}").join(@line_break)
@@ -137,9 +137,7 @@ fn File.bind(edit self, edit rng: Rng, owner: Owner, known_modes: [Int]) -> Line
     some_of(edit rng, known_modes)
   }
 
-  if not only_in.is_empty() {
-    options.push("in={only_in.map(mode => "m{mode}").join("+")}")
-  }
+  if not only_in.is_empty() { options.push(in_option(only_in)) }
 
   jump: Jump? = if rng.below(4) == 0 { none } else { any_jump(edit rng, known_modes) }
   if jump is some(own) { options.push(own.option()) }
@@ -151,6 +149,8 @@ fn File.bind(edit self, edit rng: Rng, owner: Owner, known_modes: [Int]) -> Line
   @add(edit rng, options)
   Line { owner, number: @rows.size, buttons, ms, only_in, jump, action }
 }
+
+fn in_option(named: [Int]) -> Text { "in={named.map(mode => "m{mode}").join("+")}" }
 
 fn any_jump(edit rng: Rng, known_modes: [Int]) -> Jump {
   mode = one_of(edit rng, known_modes)
@@ -187,6 +187,19 @@ pub fn draw_maze(edit rng: Rng) -> Drawn {
   }
 
   Drawn { device, game, models, start, menu, lines }
+}
+
+// Adds holds to the game, the longest first so that most of them fire. They often share a jump.
+pub fn Drawn.add_holds(edit self, edit rng: Rng) {
+  shared = any_jump(edit rng, modes)
+  for ms in times.filter(time => time > 0).reversed() {
+    buttons = some_of(edit rng, all_buttons)
+    only_in = some_of(edit rng, modes)
+    jump = if rng.below(2) == 0 { shared } else { any_jump(edit rng, modes) }
+    @game.add(edit rng, ["hold={joined(buttons)}", "ms={ms}", in_option(only_in), jump.option()])
+    number = @game.rows.size
+    @lines.push(Line { owner: :game, number, buttons, ms, only_in, jump, action: none })
+  }
 }
 
 // Adds a reserved binding at the end of the device's file, which may make that invalid.

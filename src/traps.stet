@@ -33,7 +33,13 @@ pub spec fn can_enter(keymap: Keymap, model: Model, mode: Text) -> Bool {
 }
 
 // The model can make these presses, and they lead from this position to the goal.
-spec fn is_way(keymap: Keymap, model: Model, from: Position, presses: [Press], goal: Goal) -> Bool {
+pub spec fn is_way(
+  keymap: Keymap,
+  model: Model,
+  from: Position,
+  presses: [Press],
+  goal: Goal,
+) -> Bool {
   every press in presses { model.can_make(press) }
     and goal.is_met(keymap, keymap.follow(from, presses).mode)
 }

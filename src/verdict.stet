@@ -1,5 +1,6 @@
 // Checks one game on every model of a device.
 import ./exploration { Exploration }
+import ./holds { is_safe_unhurried }
 import ./keymap { Keymap }
 import ./masks { Mask, are_the_masks, find_masks }
 import ./overrides { Override, are_the_overrides, find_overrides, respects_reserved }
@@ -34,7 +35,9 @@ pub fn check_game(device: Device, game: Game) -> Verdict {
     == (respects_reserved(device, game)
       and every model in device.models { is_safe(layered, model, :menu) })
   claim if result.passes() {
-    every model in device.models { is_easily_safe(layered, model) }
+    every model in device.models {
+      is_easily_safe(layered, model) and is_safe_unhurried(layered, model)
+    }
   }
 
   claim result.models.map(findings => findings.model) == device.models

@@ -1,15 +1,17 @@
 // Compares the checker, from the files' text to the report, with a slow player that follows
 // README.md and tries every possible press in every mode.
-import random
+import random { Rng }
 import ./drawn { Drawn, Jump, Line, button_names, draw, draw_maze, is_among, joined, modes }
 import ./report
 
 const combinations: List<List<Int>> = [[0], [1], [2], [0, 1], [0, 2], [1, 2], [0, 1, 2]]
-const press_times: List<Int> = [0, 498, 499, 500, 501, 502]
+const press_times: List<Int> = [0, 498, 499, 500, 501, 502, 699, 700, 701]
 
 fn Line.layer(self) -> Int {
   2 * Int(@owner) + if @only_in.is_empty() { 1 } else { 0 }
 }
+
+fn Line.order(self) -> (Int, Int) { (@layer(), @number) }
 
 fn Line.press(self) -> Text {
   if @ms == 0 { "tap {joined(@buttons)}" } else { "hold {joined(@buttons)} {@ms}ms" }
@@ -36,7 +38,7 @@ fn Player.is_exclusive(self, mode: Int) -> Bool {
 fn Player.press(self, mode: Int, buttons: [Int], ms: Int) -> Line? {
   @files.lines
     .filter(line => @has(line, mode) and line.answers(buttons, ms))
-    .min_by(line => (line.layer(), line.number))
+    .min_by(line => line.order())
 }
 
 fn Player.try_everything(self, mode: Int) -> List<Line> {
@@ -46,7 +48,7 @@ fn Player.try_everything(self, mode: Int) -> List<Line> {
 }
 
 fn Player.fired_in_order(self, mode: Int) -> List<Line> {
-  @try_everything(mode).sorted_by(line => (line.layer(), line.number))
+  @try_everything(mode).sorted_by(line => line.order())
 }
 
 // The latest of the remembered modes comes last.
@@ -98,6 +100,9 @@ fn Tour.is_stuck(self, from: State) -> Bool {
 
   true
 }
+
+// Nearest first.
+fn Tour.reached(self) -> List<Int> { Set.of(@distances.keys().map(state => state.mode)).keys() }
 
 fn Tour.states_in(self, mode: Int) -> List<State> {
   @distances.keys().filter(state => state.mode == mode)
@@ -155,9 +160,9 @@ fn Player.reason(self, line: Line, reached: [Int]) -> Text {
   "loses to {winner.shown()}"
 }
 
-// The errors and warnings that this model should get, in any order.
+// What this model should be told of traps, masks and what's unreachable, in any order.
 fn Player.findings(self, tour: Tour) -> List<Text> {
-  reached = Set.of(tour.distances.keys().map(state => state.mode)).keys()
+  reached = tour.reached()
   var findings = reached.flat_map(mode => @masks(mode))
   for mode in modes {
     states = tour.states_in(mode)
@@ -182,6 +187,38 @@ fn Player.findings(self, tour: Tour) -> List<Text> {
   }
 
   findings
+}
+
+// A line of a report, up to the mode that ends it, and the bindings that it names.
+data Remark { text: Text, named: List<Line>, mode: Int }
+
+fn as_lines(remarks: [Remark]) -> List<Text> {
+  remarks
+    .sorted_by(remark => remark.named.map(line => line.order()))
+    .group_by(remark => remark.text)
+    .map((text, group) => "{text} {group.map(remark => "m{remark.mode}").join(", ")}")
+}
+
+// Holds on to each hold that fires, for a millisecond longer at a time.
+fn Player.tight_holds(self, mode: Int) -> List<Remark> {
+  fired = @try_everything(mode)
+  @files.lines.filter(line => line.ms > 0 and fired.has(line)).filter_map(line => {
+    for extra in 1..=199 {
+      other = try @press(mode, line.buttons, line.ms + extra)
+      if other == line { continue }
+      kind = if line.jump is not none and other.jump != line.jump { "error" } else { "warning" }
+      text = "{kind}: {line.shown()} leaves only {extra}ms to let go before {other.shown()} in"
+      return Remark { text, named: [line, other], mode }
+    }
+
+    none
+  })
+}
+
+// The rest of this model's errors and warnings, in the order that they should be printed.
+fn Player.ordered_findings(self, tour: Tour) -> List<Text> {
+  holds = as_lines(tour.reached().flat_map(mode => @tight_holds(mode)))
+  holds.sorted_by(line => line.starts_with("warning"))
 }
 
 // Reads one model's part of a report, and follows its directions. Returns its errors and warnings,
@@ -231,10 +268,12 @@ fn expect_agreement(files: Drawn) {
   for at, buttons in files.models {
     player = Player { files, buttons }
     tour = player.tour()
-    findings = player.findings(tour)
+    ordered = player.ordered_findings(tour)
+    findings = player.findings(tour) + ordered
     printed = parts[1 + at]
     expect printed[0] == "model{at}:{if findings.is_empty() { " ok" } else { "" }}"
     expect player.read(tour, printed[1..]).sorted() == findings.sorted()
+    expect printed.filter(line => ordered.has(line)) == ordered
     if findings.any(finding => finding.starts_with("error")) { should_pass = false }
   }
 
@@ -255,6 +294,17 @@ test "they agree on exclusive modes too" (seed: u64) {
   var rng = random.new(seed), files = draw(edit rng)
   files.mark_exclusive(edit rng)
   expect_agreement(files)
+}
+
+fn draw_with_holds(edit rng: Rng) -> Drawn {
+  var files = if rng.below(2) == 0 { draw(edit rng) } else { draw_maze(edit rng) }
+  files.add_holds(edit rng)
+  files
+}
+
+test "they agree on holds of nearly the same length too" (seed: u64) {
+  var rng = random.new(seed)
+  expect_agreement(draw_with_holds(edit rng))
 }
 
 // Otherwise the tests above could go on passing after the drawn files had stopped trying something.
@@ -282,6 +332,13 @@ test "the drawn mazes get findings that depend on the way in" {
   reports = List.filled_by(300, _ => report_on(draw_maze(edit rng)))
   words = each("PASS", "is a trap,", "is a trap when", "can't be left\n", "can't be left when")
   expect reports.count(text => text.contains(words)) >= 3
+}
+
+test "the drawn holds get errors and warnings, at both ends of the range" {
+  var rng = random.new(1)
+  lines = List.filled_by(200, _ => report_on(draw_with_holds(edit rng))).join("").lines()
+  (kind, words) = (each("error: ", "warning: "), each("only 1ms", "only 199ms"))
+  expect lines.count(line => line.contains(kind) and line.contains(words)) >= 3
 }
 
 test "either file's exclusive modes often change a drawn report" {

@@ -58,6 +58,11 @@ pub proof fn includes_is_transitive(large: Press, middle: Press, small: Press) {
   claim if large.includes(middle) and middle.includes(small) { large.includes(small) }
 }
 
+// It's 0 for a tap.
+pub fn Press.held_ms(self) -> Int {
+  if @gesture is :hold(ms) { ms } else { 0 }
+}
+
 pub fn Press.describe(self) -> Text {
   buttons = @buttons.join("+")
   match @gesture {

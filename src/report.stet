@@ -1,4 +1,5 @@
 // Puts a verdict into words.
+import ./holds { TightHold }
 import ./keymap { Keymap }
 import ./masks { Mask }
 import ./traps { Route }
@@ -28,6 +29,7 @@ fn finding_lines(keymap: Keymap, findings: Findings) -> List<Text> {
     lines.push(directions(trap))
   }
 
+  lines += tight_hold_lines(keymap, findings.tight_holds, are_errors: true)
   if findings.closed_menu is some(route) {
     lines.push("warning: mode {route.mode}, the system menu, can't be left{way_in(route)}")
     lines.push(directions(route))
@@ -37,6 +39,7 @@ fn finding_lines(keymap: Keymap, findings: Findings) -> List<Text> {
     + mask_lines(keymap, findings.masks)
     + findings.lost_modes.map(mode => "warning: mode {mode} is unreachable")
     + findings.lost_actions.map(lost_action_line)
+    + tight_hold_lines(keymap, findings.tight_holds, are_errors: false)
 }
 
 fn lost_action_line(lost: LostAction) -> Text {
@@ -55,6 +58,27 @@ fn mask_lines(keymap: Keymap, masks: [Mask]) -> List<Text> {
     winner = keymap.entries[by].binding.describe()
     "warning: {loser} is masked by {winner} in {group.map(mask => mask.mode).join(", ")}"
   })
+}
+
+fn tight_hold_lines(keymap: Keymap, holds: [TightHold], are_errors: Bool) -> List<Text> {
+  kind = if are_errors { "error" } else { "warning" }
+  var modes = Map<(Int, Int, Int), Text>()
+  for tight in holds {
+    if tight.loses_move != are_errors { continue }
+    add_mode(edit modes.get_or_insert((tight.hold, tight.by, tight.spare_ms), ""), tight.mode)
+  }
+
+  modes.keys().sorted().map(key => {
+    (hold, by, spare_ms) = key
+    shorter = keymap.entries[hold].binding.describe()
+    longer = keymap.entries[by].binding.describe()
+    "{kind}: {shorter} leaves only {spare_ms}ms to let go before {longer} in {modes[key]}"
+  })
+}
+
+fn add_mode(edit listed: Text, mode: Str) {
+  if not listed.is_empty() { listed.add(", ") }
+  listed.add(mode)
 }
 
 fn way_in(route: Route) -> Str {

@@ -1,6 +1,6 @@
 // Checks one game on every model of a device.
 import ./exploration { Exploration }
-import ./holds { is_safe_unhurried }
+import ./holds { TightHold, find_tight_holds, is_safe_unhurried }
 import ./keymap { Keymap }
 import ./masks { Mask, are_the_masks, find_masks }
 import ./overrides { Override, are_the_overrides, find_overrides, respects_reserved }
@@ -20,12 +20,17 @@ pub data Findings {
   masks: List<Mask>,
   lost_modes: List<Text>,
   lost_actions: List<LostAction>,
+  tight_holds: List<TightHold>,
+}
+
+fn Findings.passes(self) -> Bool {
+  @traps.is_empty() and not @tight_holds.any(tight => tight.loses_move)
 }
 
 pub data Verdict { keymap: Keymap, overrides: List<Override>, models: List<Findings> }
 
 pub fn Verdict.passes(self) -> Bool {
-  @overrides.is_empty() and @models.all(findings => findings.traps.is_empty())
+  @overrides.is_empty() and @models.all(findings => findings.passes())
 }
 
 pub fn check_game(device: Device, game: Game) -> Verdict {
@@ -76,5 +81,6 @@ fn check_model(keymap: Keymap, model: Model) -> Findings {
     masks: find_masks(found),
     lost_modes: find_lost_modes(found),
     lost_actions: find_lost_actions(found),
+    tight_holds: find_tight_holds(found),
   }
 }

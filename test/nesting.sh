@@ -47,9 +47,12 @@ write_tangle() {
   }' > game
 }
 
+# The holds are 1 ms apart, so each but the longest is an error, and nothing else is wrong.
 write_tangle "open"
-expect_exit 0
-printf 'game: PASS\n  model lite: ok\n  model pro: ok\n' | diff - out
+expect_exit 1
+tight='^    error: hold b0 .* leaves only 1ms to let go before '
+[ "$(grep -c "$tight" out)" -eq $((2 * (bindings - 1))) ]
+[ "$(grep -v "$tight" out)" = "$(printf 'game: FAIL\n  model lite:\n  model pro:')" ]
 
 # A switch out of play leaves nothing to go back to.
 write_tangle "open to"

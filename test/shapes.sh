@@ -38,6 +38,19 @@ write_game() {
     }' > game
 }
 
+# Holds that share their modes are 1 ms apart, so each but the longest gets a warning.
+tight_report() {
+  awk -v modes="$modes" -v bindings="$bindings" 'BEGIN {
+    print "game: PASS\n  model pro:"
+    for (m = 0; m < modes; m++) names = names ", m" m
+    for (n = bindings - 1; n > 0; n--) {
+      line = 2 * modes + 2 + bindings - n
+      printf "    warning: hold b0 %dms (game:%d) leaves only 1ms to let go ", 199 + n, line
+      printf "before hold b0 %dms (game:%d) in %s\n", 200 + n, line - 1, substr(names, 3)
+    }
+  }'
+}
+
 for scope in one_mode every_mode each_named_mode mixed; do
   for presses in combinations holds pairs same; do
     echo "$scope, $presses"
@@ -45,8 +58,9 @@ for scope in one_mode every_mode each_named_mode mixed; do
     timeout 20 "$PROGRAM" device game > out || { echo "too slow, or not a pass"; exit 1; }
 
     # Each of these presses comes before its parts, and in the same layer, so none is masked.
-    case $scope,$presses in *_mode,combinations | *_mode,holds)
-      printf 'game: PASS\n  model pro: ok\n' | diff - out
+    case $scope,$presses in
+      *_mode,combinations | one_mode,holds) printf 'game: PASS\n  model pro: ok\n' | diff - out ;;
+      *_mode,holds) tight_report | cmp - out ;;
     esac
   done
 done

@@ -283,6 +283,26 @@ proof fn visit_is_real(found: Exploration, spot: Spot) {
   shown_by(found.keymap, found.model, Play { presses: found.way_from_start(spot) })
 }
 
+pub proof fn can_go_on(keymap: Keymap, model: Model, from: Position, presses: [Press]) {
+  require can_get(keymap, model, from), every press in presses { model.can_make(press) }
+  claim can_get(keymap, model, keymap.follow(from, presses))
+
+  prove every play: Play {
+    if leads(keymap, model, keymap.beginning(), play.presses, from) {
+      can_get(keymap, model, keymap.follow(from, presses))
+    }
+  } by {
+    follow_both(keymap, keymap.beginning(), play.presses, presses)
+    shown_by(keymap, model, Play { presses: play.presses + presses })
+  }
+}
+
+proof fn follow_both(keymap: Keymap, from: Position, first: [Press], rest: [Press]) {
+  claim keymap.follow(from, first + rest) == keymap.follow(keymap.follow(from, first), rest)
+
+  if rest.size > 0 { follow_both(keymap, from, first, rest[..rest.size - 1]) }
+}
+
 proof fn shown_by(keymap: Keymap, model: Model, play: Play) {
   require every press in play.presses { model.can_make(press) }
   claim can_get(keymap, model, keymap.follow(keymap.beginning(), play.presses))

@@ -1,6 +1,8 @@
 // Checks one game on every model of a device.
 import ./exploration { Exploration }
-import ./holds { TightHold, find_tight_holds, is_safe_unhurried }
+import ./holds {
+  TightHold, are_the_tight_holds, can_lose_move, find_tight_holds, lost_moves_are_listed,
+}
 import ./keymap { Keymap }
 import ./masks { Mask, are_the_masks, find_masks }
 import ./overrides { Override, are_the_overrides, find_overrides, respects_reserved }
@@ -9,6 +11,7 @@ import ./traps {
   Route, find_closed_menu, find_traps, has_every_trap, is_easily_safe, is_safe, is_the_closed_menu,
   is_trap, safe_is_easily_safe,
 }
+import ./unhurried { is_safe_unhurried, safe_is_safe_unhurried }
 import ./unreachable {
   LostAction, are_the_lost_modes, find_lost_actions, find_lost_modes, has_every_lost_action,
 }
@@ -37,8 +40,10 @@ pub fn check_game(device: Device, game: Game) -> Verdict {
   spec layered = Keymap.new(device, game)
   claim identical(result.keymap, layered)
   claim result.passes()
-    == (respects_reserved(device, game)
-      and every model in device.models { is_safe(layered, model, :menu) })
+    == (respects_reserved(device, game) and every model in device.models {
+      is_safe(layered, model, :menu) and not can_lose_move(layered, model)
+    })
+
   claim if result.passes() {
     every model in device.models {
       is_easily_safe(layered, model) and is_safe_unhurried(layered, model)
@@ -65,15 +70,21 @@ pub spec fn Findings.are_exact(self, keymap: Keymap) -> Bool {
     and every lost in @lost_actions { lost.is_true(keymap, @model) }
     and has_every_lost_action(@lost_actions, keymap, @model)
     and is_the_closed_menu(@closed_menu, keymap, @model)
+    and are_the_tight_holds(@tight_holds, keymap, @model)
 }
 
 fn check_model(keymap: Keymap, model: Model) -> Findings {
   claim result.model == model and result.are_exact(keymap)
   claim result.traps.is_empty() == is_safe(keymap, model, :menu)
   claim if result.traps.is_empty() { is_easily_safe(keymap, model) }
+  claim result.passes() == (is_safe(keymap, model, :menu) and not can_lose_move(keymap, model))
+  claim if result.passes() { is_safe_unhurried(keymap, model) }
 
   found = Exploration.new(keymap, model)
   proof safe_is_easily_safe(found)
+  tight_holds = find_tight_holds(found)
+  proof lost_moves_are_listed(tight_holds, keymap, model)
+  proof safe_is_safe_unhurried(tight_holds, keymap, model)
   Findings {
     model,
     traps: find_traps(found),
@@ -81,6 +92,6 @@ fn check_model(keymap: Keymap, model: Model) -> Findings {
     masks: find_masks(found),
     lost_modes: find_lost_modes(found),
     lost_actions: find_lost_actions(found),
-    tight_holds: find_tight_holds(found),
+    tight_holds,
   }
 }

@@ -821,6 +821,70 @@ test "a reserved hold may take over, and a hold is tight only on a model that ha
   })
 }
 
+test "a pause screen that never returns to the game gets a warning" with scenarios {
+  with_tool(() => {
+    expect check_with(held_home, ["mode=pause", "tap=x,open=pause", "tap=b,do=duck"])
+      == CommandResult {
+        stdout: """
+          game: PASS
+            model lite:
+              warning: tap x (game:2) opens pause, with no way back to play
+
+          """,
+      }
+  })
+}
+
+test "any move may be the way back, a \"to\" may be one-way, and a trap is only an error"
+    with scenarios {
+  game: List<Text> = [
+    "mode=title,start",
+    "mode=pause",
+    "in=title,tap=a,to=play",
+    "in=play,tap=x,open=pause",
+    "in=pause,tap=b,to=play",
+  ]
+
+  with_tool(() => {
+    expect check_with(held_home, game) == CommandResult { stdout: lite_ok }
+    expect check_with(held_home, ["mode=pause,exclusive", "tap=x,open=pause"]) == CommandResult {
+      exit_code: 1,
+      stdout: """
+        game: FAIL
+          model lite:
+            error: mode pause is a trap, with no way to the system menu
+              to get there: tap x
+
+        """,
+    }
+  })
+}
+
+test "an \"open\" gets one warning for all of its modes, on a model that lacks the way back"
+    with scenarios {
+  game: List<Text> = [
+    "mode=title,start",
+    "mode=pause,exclusive",
+    "mode=options",
+    "in=title,tap=a,to=play",
+    "in=play+title,tap=x,open=pause",
+    "in=pause,tap=y,open=options",
+    "in=pause,tap=l4,to=play",
+  ]
+
+  with_tool(() => {
+    expect check_with(held_home_pro, game) == CommandResult {
+      stdout: """
+        game: PASS
+          model lite:
+            warning: tap x (game:5) opens pause, with no way back to title, play
+          model pro: ok
+
+        """,
+    }
+  })
+}
+
 const examples = embed "../examples/"
 const readme: [u8] = embed "../README.md"
 

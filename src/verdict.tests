@@ -85,14 +85,18 @@ fn Player.tour(self) -> Tour {
   Tour { menu: @files.menu, jumps, distances }
 }
 
-// Whether no presses lead to the menu, or in the menu, out of it. The player may go all the way
-// back, but gives up after opening as many more modes as there are.
+// Whether no presses lead to the menu, or in the menu, out of it.
 fn Tour.is_stuck(self, from: State) -> Bool {
+  @never_gets(from, mode => (mode == @menu) != (from.mode == @menu))
+}
+
+// The player may go all the way back, but gives up after opening as many more modes as there are.
+fn Tour.never_gets(self, from: State, is_goal: fn(Int) -> Bool) -> Bool {
   var seen = Set.of([from]), untried: List<State> = [from]
   while untried.pop() is some(state) {
     for jump in @jumps[state.mode] {
       next = state.after(jump)
-      if (next.mode == @menu) != (from.mode == @menu) { return false }
+      if is_goal(next.mode) { return false }
       is_too_deep = next.remembered.size >= from.remembered.size + modes.size
       if not is_too_deep and seen.add(next) { untried.push(next) }
     }
@@ -215,10 +219,31 @@ fn Player.tight_holds(self, mode: Int) -> List<Remark> {
   })
 }
 
+// Fires each "open" in this mode, and looks for a way back.
+fn Player.one_way_opens(self, tour: Tour, mode: Int) -> List<Remark> {
+  fired = @try_everything(mode)
+  states = tour.states_in(mode)
+  @files.lines.filter(line => fired.has(line)).filter_map(line => {
+    some(:open(opened)) = line.jump else return none
+    if opened == mode or opened == @files.menu { return none }
+    are_due = states.first_items(10).map(state => {
+      next = state.after(:open(opened))
+      tour.never_gets(next, other => other == mode) and not tour.is_stuck(next)
+    })
+
+    // The warning names no way in, so it has to hold for all of them or for none.
+    expect are_due.all(is_due => is_due == are_due[0])
+    if not are_due[0] { return none }
+    text = "warning: {line.shown()} opens m{opened}, with no way back to"
+    Remark { text, named: [line], mode }
+  })
+}
+
 // The rest of this model's errors and warnings, in the order that they should be printed.
 fn Player.ordered_findings(self, tour: Tour) -> List<Text> {
   holds = as_lines(tour.reached().flat_map(mode => @tight_holds(mode)))
-  holds.sorted_by(line => line.starts_with("warning"))
+  opens = as_lines(tour.reached().flat_map(mode => @one_way_opens(tour, mode)))
+  holds.sorted_by(line => line.starts_with("warning")) + opens
 }
 
 // Reads one model's part of a report, and follows its directions. Returns its errors and warnings,
@@ -330,7 +355,14 @@ test "the drawn files get every kind of verdict and finding" {
 test "the drawn mazes get findings that depend on the way in" {
   var rng = random.new(1)
   reports = List.filled_by(300, _ => report_on(draw_maze(edit rng)))
-  words = each("PASS", "is a trap,", "is a trap when", "can't be left\n", "can't be left when")
+  words = each(
+    "PASS",
+    "is a trap,",
+    "is a trap when",
+    "can't be left\n",
+    "can't be left when",
+    "no way back",
+  )
   expect reports.count(text => text.contains(words)) >= 3
 }
 

@@ -26,6 +26,8 @@
 11. Making one mode exclusive never changes which binding a press fires in any other mode.
 12. If a profile passes, I can always get to the system menu by taps, and holds that each leave me at least
     200 ms to let go.
+13. If a report says that there's no way back to a mode, no presses lead back to it once I've fired that
+    binding there.
 
 ## Other rules
 - A press is judged on release, with all its buttons counted as down together. So a tap never masks a hold, and a game's short hold can't cut off a longer reserved one.
@@ -43,6 +45,7 @@
 - A menu that can't be left is reported in the same way, but as a warning.
 - Of two routes with as many presses, the one that's shown, or listed first, is the one whose binding comes first in the order of firing, at the first press where they differ.
 - A hold that's taken over keeps its move only if the other binding's is the very same. So `to=system` in place of `open=system` is an error.
+- A way back may go through the system menu, or use a hold that leaves little time to let go. Opening the mode that the player is already in needs no way back.
 - Names have ASCII letters, digits, `_` and `-`, and case matters. Files are UTF-8, with LF or CR LF.
 - A comment may have any text, but no other kind of line break, and no control character but a tab.
 - A device needs a model, one `start` and one `menu`. A button has to be on some model, and a mode has to be declared, anywhere in the game's file or the device's.

@@ -36,7 +36,7 @@ pub type Exploration {
   pub readonly model: Model,
   pub readonly controls: Controls,
   pub readonly goal: Goal,
-  switches: List<Switch>,
+  pub readonly switches: List<Switch>,
   with_way: Set<Spot>,
   from_start: Map<Spot, Visit>,
 

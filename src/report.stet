@@ -2,6 +2,7 @@
 import ./holds { TightHold }
 import ./keymap { Keymap }
 import ./masks { Mask }
+import ./one_way { OneWayOpen }
 import ./traps { Route }
 import ./unreachable { LostAction }
 import ./verdict { Findings, Verdict }
@@ -40,6 +41,7 @@ fn finding_lines(keymap: Keymap, findings: Findings) -> List<Text> {
     + findings.lost_modes.map(mode => "warning: mode {mode} is unreachable")
     + findings.lost_actions.map(lost_action_line)
     + tight_hold_lines(keymap, findings.tight_holds, are_errors: false)
+    + one_way_lines(keymap, findings.one_way_opens)
 }
 
 fn lost_action_line(lost: LostAction) -> Text {
@@ -73,6 +75,19 @@ fn tight_hold_lines(keymap: Keymap, holds: [TightHold], are_errors: Bool) -> Lis
     shorter = keymap.entries[hold].binding.describe()
     longer = keymap.entries[by].binding.describe()
     "{kind}: {shorter} leaves only {spare_ms}ms to let go before {longer} in {modes[key]}"
+  })
+}
+
+fn one_way_lines(keymap: Keymap, opens: [OneWayOpen]) -> List<Text> {
+  var modes = Map<(Int, Text), Text>()
+  for open in opens {
+    add_mode(edit modes.get_or_insert((open.entry, open.opened), ""), open.mode)
+  }
+
+  modes.keys().sorted().map(key => {
+    (entry, opened) = key
+    binding = keymap.entries[entry].binding.describe()
+    "warning: {binding} opens {opened}, with no way back to {modes[key]}"
   })
 }
 

@@ -5,6 +5,7 @@ import ./holds {
 }
 import ./keymap { Keymap }
 import ./masks { Mask, are_the_masks, find_masks }
+import ./one_way { OneWayOpen, find_one_way_opens }
 import ./overrides { Override, are_the_overrides, find_overrides, respects_reserved }
 import ./profiles { Device, Game, Model }
 import ./traps {
@@ -24,6 +25,7 @@ pub data Findings {
   lost_modes: List<Text>,
   lost_actions: List<LostAction>,
   tight_holds: List<TightHold>,
+  one_way_opens: List<OneWayOpen>,
 }
 
 fn Findings.passes(self) -> Bool {
@@ -93,5 +95,6 @@ fn check_model(keymap: Keymap, model: Model) -> Findings {
     lost_modes: find_lost_modes(found),
     lost_actions: find_lost_actions(found),
     tight_holds,
+    one_way_opens: find_one_way_opens(found),
   }
 }

@@ -58,3 +58,10 @@ tight='^    error: hold b0 .* leaves only 1ms to let go before '
 write_tangle "open to"
 expect_exit 1
 [ "$(grep -c 'is a trap when entered this way' out)" -eq $((2 * modes)) ]
+
+# With no "back" but the menu's, the modes still lead to one another, and none leads to play.
+write_tangle "open"
+sed -i 's/^tap=cancel,back$/tap=home,open=system/' game
+expect_exit 1
+[ "$(grep -c 'with no way back to play$' out)" -eq $((2 * bindings)) ]
+[ "$(grep -vc -e "$tight" -e 'with no way back to play$' out)" -eq 3 ]

@@ -9,8 +9,8 @@ import ./one_way { OneWayOpen, find_one_way_opens }
 import ./overrides { Override, are_the_overrides, find_overrides, respects_reserved }
 import ./profiles { Device, Game, Model }
 import ./traps {
-  Route, find_closed_menu, find_traps, has_every_trap, is_easily_safe, is_safe, is_the_closed_menu,
-  is_trap, safe_is_easily_safe,
+  Route, can_enter, find_closed_menu, find_traps, has_every_trap, is_easily_safe, is_safe,
+  is_the_closed_menu, is_trap, safe_is_easily_safe,
 }
 import ./unhurried { is_safe_unhurried, safe_is_safe_unhurried }
 import ./unreachable {
@@ -73,6 +73,9 @@ pub spec fn Findings.are_exact(self, keymap: Keymap) -> Bool {
     and has_every_lost_action(@lost_actions, keymap, @model)
     and is_the_closed_menu(@closed_menu, keymap, @model)
     and are_the_tight_holds(@tight_holds, keymap, @model)
+    and every open in @one_way_opens {
+      open.is_true(keymap, @model) and can_enter(keymap, @model, open.mode)
+    }
 }
 
 fn check_model(keymap: Keymap, model: Model) -> Findings {

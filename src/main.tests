@@ -885,6 +885,21 @@ test "an \"open\" gets one warning for all of its modes, on a model that lacks t
   })
 }
 
+test "a game can't make the system menu exclusive, though it may start there" with scenarios {
+  complaint = `"exclusive" on the system menu belongs in the device's file`
+  with_tool(() => {
+    write_file("dev", held_home)
+    write_file("game", "mode=system,start,exclusive\nin=system,tap=x,to=play")
+    write_file("bare", "mode=system,start,exclusive")
+    write_file("fine", "mode=system,start\nin=system,tap=x,to=play")
+    expect run_command("dev game bare fine") == CommandResult {
+      exit_code: 2,
+      stdout: "fine: PASS\n  model lite: ok\n",
+      stderr: "game:1: {complaint}\nbare:1: {complaint}\n",
+    }
+  })
+}
+
 const examples = embed "../examples/"
 const readme: [u8] = embed "../README.md"
 

@@ -244,9 +244,11 @@ spec fn Keymap.binding_for(self, mode: Text, press: Press) -> Binding? {
   @entries[try @fired(mode, press)].binding
 }
 
-// Unless a game names the system menu in "in", each press there does what it does with no game.
+// In any game that `Game.parse` accepts, a press in the system menu does what it does with no game,
+// unless it matches one of the game's bindings that names the menu in "in".
 pub proof fn menu_is_left_alone(device: Device, game: Game, press: Press) {
-  require every own in game.bindings { not (own.modes else []).has(device.menu) }
+  require not game.exclusive.has(device.menu)
+  require every own in game.bindings { not (own.names(device.menu) and press.makes(own.press)) }
 
   spec layered = Keymap.new(device, game)
   spec bare = Keymap.new(device, Game {})

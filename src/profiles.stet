@@ -54,6 +54,8 @@ pub fn Device.parse(file: Str, text: Str) -> Device {
 }
 
 pub fn Game.parse(file: Str, text: Str, device: Device) -> Game {
+  claim if succeeds { not result.exclusive.has(device.menu) }
+
   var draft = Draft { is_device: false, models: device.models, device_modes: Set.of(device.modes) }
   draft.read(file, text)
 

@@ -1,13 +1,7 @@
 # Notes
 
 ## Open questions
-- Should `exclusive` silence reserved bindings? The ticket says that bindings without `in` don't apply in an
-  exclusive mode, and a reserved binding never has `in`. That would break rules 2 and 8, and let a game turn
-  off a reserved combination, which SPEC.md forbids. So reserved bindings still apply there.
-- Should `mode=system,start,exclusive` make the system menu exclusive for a game that never names the menu in
-  `in`? The ticket lets a game add the flag to any of the device's modes, but here that would break rule 7. So
-  the line is accepted, with no warning, and its `exclusive` counts only if one of that game's bindings names
-  the menu in `in`.
+None.
 
 ## Rules that must always hold
 1. If a profile passes, then on every model, whatever I've pressed and however deep I've gone, I can still
@@ -18,7 +12,8 @@
 4. If I make a reported trap's presses, no presses lead on to the system menu.
 5. A binding that's reported as masked never fires there, and an action that's reported as unreachable can't be done.
 6. A file with an unknown key or a missing value never passes.
-7. Unless a game names the system menu in `in`, each press there does just what it does with no game.
+7. A press in the system menu does just what it does with no game, unless it matches a game's binding that
+   names the menu in `in`.
 8. If a device file is accepted, each reserved binding's own press fires that very binding, in every game and mode.
 9. If I open another mode, then whatever I open and close inside it, the matching `back` puts me exactly
    where I was, with the same modes remembered.
@@ -50,7 +45,7 @@
 - A comment may have any text, but no other kind of line break, and no control character but a tab.
 - A device needs a model, one `start` and one `menu`. A button has to be on some model, and a mode has to be declared, anywhere in the game's file or the device's.
 - A key, a name in a list, a model or a mode that's given twice is refused, but a game may name one of the device's modes again to `start` there.
-- The device may make any of its modes exclusive, even the start or the menu. A game that starts in one may say `exclusive` again.
+- The device may make any of its modes exclusive, even the start or the menu. A game that starts in one may say `exclusive` again, unless it's the menu. Any other mistake on that line comes first.
 - A line gets one message, for its first mistake. Too many buttons comes before a bad `ms`.
 - A binding has at most one of `to`, `open` and `back`. The message is the first that applies of `"open" doesn't go with "to"`, `"back" doesn't go with "to"` and `"back" doesn't go with "open"`. It comes after one for a key that no such binding has, and before those for `reserved` with `in`, a bad press or a bad name.
 - A flag with a value, and an empty option, are refused. A comma at the end of a line is ignored, as getsubopt does.

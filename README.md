@@ -63,8 +63,8 @@ The way out has to apply there too. Without its `in=pause`, pause would be a tra
       model pro: ok
 
 A game that starts in one of the device's modes may make it exclusive, for that game alone, as in
-`mode=play,start,exclusive`. Leaving the flag off doesn't undo the device's own. On the system menu,
-a game's `exclusive` counts only if one of its bindings names the menu in `in`.
+`mode=play,start,exclusive`. Leaving the flag off doesn't undo the device's own. Only the device may
+make the system menu exclusive. In a game that's a bad line, even if the menu is already exclusive.
 
 ## Opening a mode, and going back
 A binding has at most one of these moves.
@@ -136,8 +136,8 @@ What a press does:
   game and mode.
 - If a device's file is accepted, each reserved binding's own press fires that very binding, in any
   game and mode. That doesn't mean that any one model has all of its buttons.
-- Unless a game names the system menu in `in`, each press there does just what it does with no game,
-  even if the game marks the menu `exclusive`.
+- If a game's file is accepted, a press in the system menu does just what it does with no game, unless
+  it matches one of the game's bindings that names the menu in `in`.
 - In an exclusive mode, a press fires only a binding that names the mode in `in`, or one of the
   device's reserved ones. So none of a game's bindings fires there unless it names the mode.
 - Making a mode exclusive, in either file, never changes which binding a press fires in another mode.

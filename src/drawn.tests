@@ -207,16 +207,16 @@ pub fn Drawn.reserve(edit self, edit rng: Rng) {
   @lines.push(@device.bind(edit rng, :reserved, [@menu]))
 }
 
-// Adds "exclusive" to about half of the lines that declare a mode or name it again.
+// Adds "exclusive" to about half of the lines that may have it.
 pub fn Drawn.mark_exclusive(edit self, edit rng: Rng) {
-  @device_exclusive = @device.mark_exclusive(edit rng)
-  @game_exclusive = @game.mark_exclusive(edit rng)
+  @device_exclusive = @device.mark_exclusive(edit rng, modes)
+  @game_exclusive = @game.mark_exclusive(edit rng, modes.filter(mode => mode != @menu))
 }
 
-fn File.mark_exclusive(edit self, edit rng: Rng) -> List<Int> {
+fn File.mark_exclusive(edit self, edit rng: Rng, allowed: [Int]) -> List<Int> {
   var marked = List<Int>()
   for edit row in @rows {
-    mode = modes.first_where(own => row.options.has("mode=m{own}")) else continue
+    mode = allowed.first_where(own => row.options.has("mode=m{own}")) else continue
     if rng.below(2) == 0 { continue }
     row.options.insert(rng.below(row.options.size + 1), "exclusive")
     marked.push(mode)

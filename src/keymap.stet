@@ -53,27 +53,16 @@ pub fn Keymap.new(device: Device, game: Game) -> Keymap {
 
   Keymap {
     modes: device.modes + game.modes,
-    exclusive: exclusive_modes(device, game),
+    exclusive: device.exclusive.union(game.exclusive),
     start: game.start else device.start,
     menu: device.menu,
     entries: reserved_layer(device) + ordinary_layers(device, game),
   }
 }
 
-// Either file can make a mode exclusive. For the system menu, a game also has to name it in "in".
+// Either file can make a mode exclusive.
 spec fn is_exclusive(device: Device, game: Game, mode: Text) -> Bool {
-  may_change = mode != device.menu or any own in game.bindings { own.names(mode) }
-  device.exclusive.has(mode) or (game.exclusive.has(mode) and may_change)
-}
-
-fn exclusive_modes(device: Device, game: Game) -> Set<Text> {
-  claim every mode: Text { result.has(mode) == is_exclusive(device, game, mode) }
-
-  // A game changes the system menu only if it names it in "in".
-  names_menu = game.bindings.any(own => (own.modes else []).has(device.menu))
-  device.exclusive.union(
-    if names_menu { game.exclusive } else { game.exclusive.difference(Set.of([device.menu])) }
-  )
+  device.exclusive.has(mode) or game.exclusive.has(mode)
 }
 
 // The first reserved binding in the device's file whose combination this press makes.
@@ -265,15 +254,6 @@ pub proof fn exclusive_mode_has_the_buttons(device: Device, game: Game, mode: Te
   require is_exclusive(device, game, mode)
   claim if Keymap.new(device, game).binding_for(mode, press) is some(binding) {
     binding.names(mode) or (binding.is_reserved and device.bindings.has(binding))
-  }
-}
-
-// If either file marks a mode exclusive, even the menu, whatever fires there without naming it is
-// the device's.
-pub proof fn game_has_to_name_exclusive_mode(device: Device, game: Game, mode: Text, press: Press) {
-  require device.exclusive.has(mode) or game.exclusive.has(mode)
-  claim if Keymap.new(device, game).binding_for(mode, press) is some(binding) {
-    binding.names(mode) or device.bindings.has(binding)
   }
 }
 

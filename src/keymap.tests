@@ -75,16 +75,9 @@ test "a reserved combination still fires in an exclusive mode, even the start or
   expect Keymap.new(strict, Game {}).action(mode, "hold=power,ms=2000") == "power_off"
 }
 
-test "a game makes the menu exclusive only if it names the menu in an \"in\"" {
-  plain = Device.parse("device", "{device_text}\ntap=l1,do=mute")
-  (named, is_kept) = each(("play", true), ("system", false), ("play+system", false))
-  keymap = Keymap.new(plain, game(["mode=system,start,exclusive", "in={named},tap=a,do=jump"]))
-  expect (keymap.action("system", "tap=l1") == "mute") == is_kept
-}
-
 test "the device's exclusive menu stays so, whatever a game says" {
   text = device_text.replace(",menu", ",menu,exclusive")
   strict = Device.parse("device", "{text}\ntap=l1,do=mute")
-  keymap = Keymap.new(strict, game([each("", "mode=system,start", "mode=system,start,exclusive")]))
+  keymap = Keymap.new(strict, game([each("", "mode=system,start")]))
   expect keymap.fired("system", press("tap=l1")) is none
 }

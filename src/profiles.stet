@@ -56,7 +56,13 @@ pub fn Device.parse(file: Str, text: Str) -> Device {
 pub fn Game.parse(file: Str, text: Str, device: Device) -> Game {
   claim if succeeds { not result.exclusive.has(device.menu) }
 
-  var draft = Draft { is_device: false, models: device.models, device_modes: Set.of(device.modes) }
+  var draft = Draft {
+    is_device: false,
+    models: device.models,
+    device_modes: Set.of(device.modes),
+    device_menu: device.menu,
+  }
+
   draft.read(file, text)
 
   modes = draft.modes.difference(draft.device_modes).keys()
@@ -67,6 +73,7 @@ pub fn Game.parse(file: Str, text: Str, device: Device) -> Game {
 type Draft {
   is_device: Bool,
   device_modes: Set<Text> = Set(),  // Those that a game inherits.
+  device_menu: Text? = none,
   models: List<Model> = [],
   modes: Set<Text> = Set(),
   exclusive: Set<Text> = Set(),
@@ -74,6 +81,7 @@ type Draft {
   menu: Text? = none,
   bindings: List<Binding> = [],
 }
+  claim if @device_menu is some(menu) { not @exclusive.has(menu) }
 
 const device_only: List<Keyword> = [:model, :menu, :reserved]
 
@@ -160,7 +168,13 @@ fn Draft.add_mode(edit self, options: Options) {
 
   if options.has(:start) { mark(edit @start, :start, name) }
   if options.has(:menu) { mark(edit @menu, :menu, name) }
-  if options.has(:exclusive) { @exclusive.add(name) }
+  if options.has(:exclusive) {
+    if @device_menu == name {
+      fail mistake(:exclusive, "on the system menu belongs in the device's file")
+    }
+
+    @exclusive.add(name)
+  }
 }
 
 fn mark(edit marked: Text?, flag: Keyword, mode: Str) {

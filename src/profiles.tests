@@ -178,3 +178,24 @@ test "\"exclusive\" is a flag, and only for a mode's line" {
   expect device_errors("{device_text}\nmodel=mini,buttons=a,exclusive")
     == [`device:8: "exclusive" doesn't go with "model"`]
 }
+
+test "a game's \"exclusive\" on the menu is refused, even if the device's menu is exclusive" {
+  base = Device.parse("device", device_text.replace(",menu", each(",menu", ",menu,exclusive")))
+  text = "exclusive,mode=system,start\nin={each("play", "system", "play+system")},tap=a,do=jump"
+  expect Game.parse("game", text, base) fails Invalid {
+    messages: [`game:1: "exclusive" on the system menu belongs in the device's file`],
+  }
+}
+
+test "any other mistake on its line comes before \"exclusive\" on the menu" {
+  (first, flags, message) = each(
+    ("", "", "mode system is already declared"),
+    ("mode=system,start", ",start", "mode system is already declared"),
+    ("mode=car,start", ",start", `"start" is already on mode car`),
+    ("", ",start,menu", `"menu" belongs in the device's file`),
+    ("", ",start,back", `"back" doesn't go with "mode"`),
+    ("", ",start,turbo", `unknown key "turbo"`),
+  )
+
+  expect game_errors([first, "mode=system,exclusive{flags}"]) == ["game:2: {message}"]
+}

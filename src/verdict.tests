@@ -30,9 +30,7 @@ fn Player.has(self, line: Line, mode: Int) -> Bool {
 }
 
 fn Player.is_exclusive(self, mode: Int) -> Bool {
-  if @files.device_exclusive.has(mode) { return true }
-  if not @files.game_exclusive.has(mode) { return false }
-  mode != @files.menu or @files.lines.any(line => line.owner is :game and line.only_in.has(mode))
+  @files.device_exclusive.has(mode) or @files.game_exclusive.has(mode)
 }
 
 fn Player.press(self, mode: Int, buttons: [Int], ms: Int) -> Line? {

@@ -202,6 +202,21 @@ pub fn Drawn.add_holds(edit self, edit rng: Rng) {
   }
 }
 
+// Adds taps to both files, for the menu and for the start, with only a few actions among them.
+pub fn Drawn.crowd_menu(edit self, edit rng: Rng) {
+  for _ in 0..3 {
+    @lines.push(@device.add_tap(edit rng, :device, @menu))
+    @lines.push(@game.add_tap(edit rng, :game, @menu))
+    @lines.push(@game.add_tap(edit rng, :game, @start))
+  }
+}
+
+fn File.add_tap(edit self, edit rng: Rng, owner: Owner, mode: Int) -> Line {
+  (buttons, action) = (some_of(edit rng, all_buttons), rng.below(3))
+  @add(edit rng, ["tap={joined(buttons)}", "in=m{mode}", "do=act{action}"])
+  Line { owner, number: @rows.size, buttons, ms: 0, only_in: [mode], jump: none, action }
+}
+
 // Adds a reserved binding at the end of the device's file, which may make that invalid.
 pub fn Drawn.reserve(edit self, edit rng: Rng) {
   @lines.push(@device.bind(edit rng, :reserved, [@menu]))

@@ -45,6 +45,10 @@ fn Player.try_everything(self, mode: Int) -> List<Line> {
     .flat_map(buttons => press_times.filter_map(ms => @press(mode, buttons, ms)))
 }
 
+fn Player.actions_in(self, among: [Int]) -> List<Int> {
+  among.flat_map(mode => @try_everything(mode)).filter_map(line => line.action)
+}
+
 fn Player.fired_in_order(self, mode: Int) -> List<Line> {
   @try_everything(mode).sorted_by(line => line.order())
 }
@@ -179,7 +183,7 @@ fn Player.findings(self, tour: Tour) -> List<Text> {
     }
   }
 
-  done = reached.flat_map(mode => @try_everything(mode)).filter_map(line => line.action)
+  done = @actions_in(reached)
   for line in @files.lines {
     if line.action is some(action) and not done.has(action) {
       findings.push(
@@ -237,11 +241,29 @@ fn Player.one_way_opens(self, tour: Tour, mode: Int) -> List<Remark> {
   })
 }
 
+// Tries each of the device's actions in the menu.
+fn Player.menu_losses(self, reached: [Int]) -> List<Text> {
+  menu = @files.menu
+  if not reached.has(menu) { return [] }
+  (in_menu, anywhere) = (@actions_in([menu]), @actions_in(reached))
+  @files.lines.sorted_by(line => line.order()).filter_map(line => {
+    action = try line.action
+    if line.owner is :game or not @has(line, menu) or not is_among(line.buttons, @buttons) {
+      return none
+    }
+
+    winner = try @press(menu, line.buttons, line.ms)
+    if winner.owner is not :game or in_menu.has(action) or not anywhere.has(action) { return none }
+    reason = "{line.shown()} loses to {winner.shown()}"
+    "warning: action act{action} can't be done in the system menu: {reason}"
+  })
+}
+
 // The rest of this model's errors and warnings, in the order that they should be printed.
 fn Player.ordered_findings(self, tour: Tour) -> List<Text> {
   holds = as_lines(tour.reached().flat_map(mode => @tight_holds(mode)))
   opens = as_lines(tour.reached().flat_map(mode => @one_way_opens(tour, mode)))
-  holds.sorted_by(line => line.starts_with("warning")) + opens
+  holds.sorted_by(line => line.starts_with("warning")) + opens + @menu_losses(tour.reached())
 }
 
 // Reads one model's part of a report, and follows its directions. Returns its errors and warnings,
@@ -330,6 +352,17 @@ test "they agree on holds of nearly the same length too" (seed: u64) {
   expect_agreement(draw_with_holds(edit rng))
 }
 
+fn draw_with_busy_menu(edit rng: Rng) -> Drawn {
+  var files = draw(edit rng)
+  files.crowd_menu(edit rng)
+  files
+}
+
+test "they agree on a menu that both files bind too" (seed: u64) {
+  var rng = random.new(seed)
+  expect_agreement(draw_with_busy_menu(edit rng))
+}
+
 // Otherwise the tests above could go on passing after the drawn files had stopped trying something.
 test "the drawn files get every kind of verdict and finding" {
   var rng = random.new(1)
@@ -369,6 +402,12 @@ test "the drawn holds get errors and warnings, at both ends of the range" {
   lines = List.filled_by(200, _ => report_on(draw_with_holds(edit rng))).join("").lines()
   (kind, words) = (each("error: ", "warning: "), each("only 1ms", "only 199ms"))
   expect lines.count(line => line.contains(kind) and line.contains(words)) >= 3
+}
+
+test "the drawn menus often lose an action" {
+  var rng = random.new(1)
+  reports = List.filled_by(100, _ => report_on(draw_with_busy_menu(edit rng)))
+  expect reports.count(text => text.contains("can't be done in the system menu")) >= 5
 }
 
 test "either file's exclusive modes often change a drawn report" {

@@ -20,6 +20,8 @@ pub table lets_in(kind: ModeKind, layer: Layer) -> Bool {
 
 pub data Entry { layer: Layer, binding: Binding }
 
+pub fn Entry.is_from_game(self) -> Bool { @layer is :game_mode | :game_plain }
+
 pub fn Entry.applies_in(self, mode: Text, kind: ModeKind) -> Bool {
   @binding.applies_in(mode) and lets_in(kind, @layer)
 }

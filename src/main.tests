@@ -959,6 +959,24 @@ test "each kind of error and warning has its place in the report" with scenarios
   })
 }
 
+test "a lost move is an error even with another way out, and comes before a menu that can't be left"
+    with scenarios {
+  with_tool(() => {
+    expect check_with(held_home, ["hold=home,ms=600,to=system", "tap=x,open=system"])
+      == CommandResult {
+        exit_code: 1,
+        stdout: """
+          game: FAIL
+            model lite:
+              error: hold home 500ms (dev:4) leaves only 100ms to let go before hold home 600ms (game:1) in play
+              warning: mode system, the system menu, can't be left when entered this way
+                to get there: hold home 600ms
+
+          """,
+      }
+  })
+}
+
 const examples = embed "../examples/"
 const readme: [u8] = embed "../README.md"
 

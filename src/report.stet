@@ -4,7 +4,7 @@ import ./keymap { Keymap }
 import ./masks { Mask }
 import ./one_way { OneWayOpen }
 import ./traps { Route }
-import ./unreachable { LostAction }
+import ./unreachable { LostAction, MenuLoss }
 import ./verdict { Findings, Verdict }
 
 pub fn describe(file: Str, verdict: Verdict) -> Text {
@@ -42,6 +42,7 @@ fn finding_lines(keymap: Keymap, findings: Findings) -> List<Text> {
     + findings.lost_actions.map(lost_action_line)
     + tight_hold_lines(keymap, findings.tight_holds, are_errors: false)
     + one_way_lines(keymap, findings.one_way_opens)
+    + findings.menu_losses.map(loss => menu_loss_line(keymap, loss))
 }
 
 fn lost_action_line(lost: LostAction) -> Text {
@@ -52,6 +53,12 @@ fn lost_action_line(lost: LostAction) -> Text {
   }
 
   "warning: action {lost.action} is unreachable: {lost.entry.binding.describe()} {reason}"
+}
+
+fn menu_loss_line(keymap: Keymap, loss: MenuLoss) -> Text {
+  loser = keymap.entries[loss.trial.tried].binding.describe()
+  winner = keymap.entries[loss.trial.fired].binding.describe()
+  "warning: action {loss.action} can't be done in the system menu: {loser} loses to {winner}"
 }
 
 fn mask_lines(keymap: Keymap, masks: [Mask]) -> List<Text> {

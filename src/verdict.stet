@@ -14,7 +14,8 @@ import ./traps {
 }
 import ./unhurried { is_safe_unhurried, safe_is_safe_unhurried }
 import ./unreachable {
-  LostAction, are_the_lost_modes, find_lost_actions, find_lost_modes, has_every_lost_action,
+  LostAction, MenuLoss, are_the_lost_modes, are_the_menu_losses, find_lost_actions, find_lost_modes,
+  find_menu_losses, has_every_lost_action,
 }
 
 pub data Findings {
@@ -26,6 +27,7 @@ pub data Findings {
   lost_actions: List<LostAction>,
   tight_holds: List<TightHold>,
   one_way_opens: List<OneWayOpen>,
+  menu_losses: List<MenuLoss>,
 }
 
 fn Findings.passes(self) -> Bool {
@@ -73,6 +75,7 @@ pub spec fn Findings.are_exact(self, keymap: Keymap) -> Bool {
     and has_every_lost_action(@lost_actions, keymap, @model)
     and is_the_closed_menu(@closed_menu, keymap, @model)
     and are_the_tight_holds(@tight_holds, keymap, @model)
+    and are_the_menu_losses(@menu_losses, keymap, @model)
     and every open in @one_way_opens {
       open.is_true(keymap, @model) and can_enter(keymap, @model, open.mode)
     }
@@ -87,6 +90,7 @@ fn check_model(keymap: Keymap, model: Model) -> Findings {
 
   found = Exploration.new(keymap, model)
   proof safe_is_easily_safe(found)
+  lost_actions = find_lost_actions(found)
   tight_holds = find_tight_holds(found)
   proof lost_moves_are_listed(tight_holds, keymap, model)
   proof safe_is_safe_unhurried(tight_holds, keymap, model)
@@ -96,8 +100,9 @@ fn check_model(keymap: Keymap, model: Model) -> Findings {
     closed_menu: find_closed_menu(found),
     masks: find_masks(found),
     lost_modes: find_lost_modes(found),
-    lost_actions: find_lost_actions(found),
+    lost_actions,
     tight_holds,
     one_way_opens: find_one_way_opens(found),
+    menu_losses: find_menu_losses(found, lost_actions),
   }
 }

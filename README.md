@@ -3,7 +3,8 @@
 Checks button profiles for a handheld gaming computer. It lays each game's profile over the device's
 defaults, and explores the modes that a player can reach with each model's buttons. It reports
 masked bindings, unreachable actions, and the presses that lead into a trap: a mode where the player
-is left with no way to the system menu.
+is left with no way to the system menu. It also reports holds that leave too little time to let go,
+modes that are opened with no way back, and actions that the menu has lost.
 
 `stet build` writes tmp/main, which needs the folder main.foreign beside it. Building takes a C
 compiler and glibc, whose `getsubopt` splits the lines, in a sandbox.
@@ -25,7 +26,8 @@ compiler and glibc, whose `getsubopt` splits the lines, in a sandbox.
 
 With no game, it checks the defaults alone. It exits with 0 if every profile passes, 1 if one fails,
 2 for a bad command line or a file that's unreadable or invalid, and 3 if the report can't be written.
-A profile fails if it has a trap on any model, or binds a reserved combination. Warnings don't fail it.
+A profile fails if it binds a reserved combination, or on any model has a trap or a tight hold that
+loses its move. Warnings don't fail it.
 
 ## Files
 Each line is a list of options in any order, with commas and no spaces between them. A `#` at the
@@ -116,6 +118,51 @@ this order, and then by line:
 So write `tap=l1+a` above `tap=a`, and a long hold above a short one. A device's file is invalid if a
 reserved binding's own press matches a reserved binding on an earlier line, since it could never fire.
 
+## Tight holds, no way back, and the menu's actions
+diver.profile has one of each:
+
+    mode=map
+
+    in=play,hold=y,ms=600,do=dive
+    in=play,hold=y,open=map
+    in=map,tap=home,open=system
+    in=system,tap=a,do=buy
+    tap=x,do=choose
+
+Both models get the same lines:
+
+    $ ../tmp/main handheld.device diver.profile
+    diver.profile: FAIL
+      model lite:
+        error: hold y 500ms (diver.profile:4) leaves only 100ms to let go before hold y 600ms (diver.profile:3) in play
+        warning: hold y 500ms (diver.profile:4) opens map, with no way back to play
+        warning: action choose can't be done in the system menu: tap a (handheld.device:12) loses to tap a (diver.profile:6)
+      model pro:
+        error: hold y 500ms (diver.profile:4) leaves only 100ms to let go before hold y 600ms (diver.profile:3) in play
+        warning: hold y 500ms (diver.profile:4) opens map, with no way back to play
+        warning: action choose can't be done in the system menu: tap a (handheld.device:12) loses to tap a (diver.profile:6)
+
+**A hold is tight** if it fires in a reachable mode, and holding just its buttons for 1 to 199 ms beyond
+its `ms` fires another binding there. The report names the one that takes over soonest. If the hold has
+a move, and the other lacks that same move, it's an error, even with another way out. Otherwise it's a
+warning. A tight hold still counts for routes, traps and what's reachable, so a report's directions may
+use one. Letting go early, making a tap too slowly and touching another button aren't checked.
+
+**An `open` has no way back** if it fires in a reachable mode, and no presses can then lead to that mode
+again, by any moves. There's no warning if it opens the system menu, or leaves the player trapped, which
+is already an error. A `to` may be one-way. Any way back will do, however long it is, and whatever it
+leaves remembered.
+
+**The menu has lost an action** if the press of a device's binding with `do` fires a game's binding
+there. The menu has to be reachable, the device's binding has to apply there, and the model has to have
+its buttons. There's no warning if some press in the menu still does the action, or if it's already
+reported as unreachable. Actions are compared only by name, and this doesn't cover a move that the menu
+has lost.
+
+Within a model, the errors for tight holds follow the traps, and these three kinds of warning come last,
+in the order above. Lines of one kind go by the firing order of the first binding that they name, and
+then the second. Lines that would differ only in the final mode become one, with the nearest mode first.
+
 ## What's proved
 The proofs start from the bindings that the parser has read. They stop at the verdict, which is what
 the checker has found, before it's put into words. They're about the rules above for moves and
@@ -145,10 +192,10 @@ What a press does:
 When a profile passes:
 
 - A profile passes exactly when the game binds no reserved combination and, on every model, the
-  system menu can still be reached after any presses. That doesn't mean that the menu's usual buttons
-  still work, or that the player can get back to the game.
-- If a profile passes, the menu can always be reached with presses of four buttons at most, none held
-  for over ten seconds.
+  system menu can still be reached after any presses, and no tight hold loses its move. That doesn't
+  mean that the menu's usual buttons still work, or that the player can get back to the game.
+- If a profile passes, the menu can always be reached by taps, and holds that each leave at least 200 ms
+  to let go. None of those has more than four buttons, or needs holding for over ten seconds.
 
 What a verdict lists:
 
@@ -168,13 +215,21 @@ What a verdict lists:
   on a reserved combination, which is an error instead. The other is a binding that's replaced: it
   loses to one for the very same press, which isn't reserved, and which comes first in the order
   above, not merely by line.
+- It lists exactly the tight holds, each with the binding that takes over soonest, how soon that is,
+  and whether it's an error.
+- If it says that there's no way back to a mode, the player can fire that `open` there, and then no
+  presses lead back. This relies on a library's ordering of the modes, which isn't proved but is
+  checked on every run. A wrong one would end the run with a panic.
+- It lists exactly the device's bindings whose action the menu has lost, each with the game's binding
+  that fires instead.
 
 ## What's only tested
 - Reading the files, including the C code, and refusing unknown keys and missing values. Random valid
   files are spoiled at random places, and each has to be refused with the right message.
 - That a press within the limits is accepted, and the messages for one that isn't, for a binding with
   no move or action or with two moves, or for a reserved binding that can never fire.
-- That the printed report says what the verdict does, and the exit codes.
+- That every `open` with no way back gets its warning, unless it opens the menu or traps the player.
+- That the printed report says what the verdict does, in the right order, and the exit codes.
 - That the sequences are the shortest, that traps come nearest first, that nothing is listed twice,
   and which reason an unreachable action gets if several are true.
 - That a check finishes, and doesn't panic. 200 modes with 3,000 bindings, each for one mode or for

@@ -981,8 +981,12 @@ const examples = embed "../examples/"
 const readme: [u8] = embed "../README.md"
 
 test "README.md shows what the examples print" with scenarios {
-  (games, exit_code) =
-    each(("puzzle.profile racer.profile", 1), ("safari.profile", 1), ("climber.profile", 0))
+  (games, exit_code) = each(
+    ("puzzle.profile racer.profile", 1),
+    ("safari.profile", 1),
+    ("climber.profile", 0),
+    ("diver.profile", 1),
+  )
   command = "handheld.device {games}"
   with_tool(() => {
     for (name, bytes) in examples { write_file(name, bytes) }

@@ -218,8 +218,8 @@ What a verdict lists:
 - It lists exactly the tight holds, each with the binding that takes over soonest, how soon that is,
   and whether it's an error.
 - If it says that there's no way back to a mode, the player can fire that `open` there, and then no
-  presses lead back. This relies on a library's ordering of the modes, which isn't proved but is
-  checked on every run. A wrong one would end the run with a panic.
+  presses lead back. This relies on one fact about a library's ordering of the modes, which is checked
+  on every run. If that check failed, the run would end with a panic.
 - It lists exactly the device's bindings whose action the menu has lost, each with the game's binding
   that fires instead.
 

@@ -97,15 +97,12 @@ fn tight_holds_among(controls: Controls, modes: [Text]) -> List<TightHold> {
       if is_live(keymap, model, mode, at) { leaves_time(keymap, mode, entries[at].binding.press) }
     } by {
       prove rivals[at].is_empty() and are_the_rivals(rivals[at], entries, at)
-      unrivaled_leaves_time(keymap, model, mode, at)
     }
 
     return []
   }
 
-  holds = modes.flat_map(mode => tight_holds_in(controls, rivals, mode))
-  prove every mode in modes { has_tight_holds_of(holds, keymap, model, mode) }
-  holds
+  modes.flat_map(mode => tight_holds_in(controls, rivals, mode))
 }
 
 // An earlier entry that this one's press matches only if it's let go late.
@@ -136,7 +133,7 @@ spec fn are_the_rivals(list: [Int], entries: [Entry], at: Int) -> Bool {
     }
 }
 
-// Returns them soonest first.
+// Returns an entry's rivals, soonest first. They're the same in every mode, so they're found once.
 fn find_rivals(entries: [Entry], times: [Int], at: Int) -> List<Int> {
   require 0 <= at < entries.size
   proved require times == entries.map(entry => entry.binding.press.held_ms())
@@ -172,16 +169,13 @@ fn tight_holds_in(controls: Controls, rivals: [List<Int>], mode: Text) -> List<T
   live = live_entries(controls, mode)
   var can_fire = List.filled(rivals.size, false)
   for done, at in live {
-    invariant can_fire.size == rivals.size
     invariant every i, flag in can_fire { flag == live[..done].has(i) }
 
     can_fire[at] = true
   }
 
-  prove every at, flag in can_fire { flag == is_live(keymap, model, mode, at) }
   var holds = List<TightHold>()
   for done, hold in live {
-    invariant every tight in holds { tight.is_true(keymap, model) and tight.mode == mode }
     invariant every at in live[..done] {
       leaves_time(keymap, mode, keymap.entries[at].binding.press)
         or any tight in holds { tight.hold == at }
@@ -193,6 +187,7 @@ fn tight_holds_in(controls: Controls, rivals: [List<Int>], mode: Text) -> List<T
   holds
 }
 
+// Returns what happens if a player lets go of this entry late, or none if it leaves time.
 fn try_late(
   controls: Controls,
   mode: Text,
@@ -211,10 +206,7 @@ fn try_late(
     leaves_time(keymap, mode, keymap.entries[hold].binding.press)
   }
 
-  by = rivals.first_where(rival => can_fire[rival]) else {
-    proof unrivaled_leaves_time(keymap, model, mode, hold)
-    return none
-  }
+  by = rivals.first_where(rival => can_fire[rival]) else return none
 
   proof soonest_rival_takes_over(keymap, model, mode, hold, by)
   shorter = controls.keymap.entries[hold].binding
@@ -246,20 +238,6 @@ proof fn only_rivals_take_over(
     and (fired == at or is_live_rival(keymap, model, mode, fired, at))
 
   only_live_entries_fire(keymap, model, mode, late)
-}
-
-proof fn unrivaled_leaves_time(keymap: Keymap, model: Model, mode: Text, at: Int) {
-  require is_live(keymap, model, mode, at)
-  require every rival in 0..at { not is_live_rival(keymap, model, mode, rival, at) }
-
-  spec press = keymap.entries[at].binding.press
-  claim leaves_time(keymap, mode, press)
-
-  prove every late: Press, by_ms: Int {
-    if is_late(late, press, by_ms) and 1 <= by_ms <= 199 { keymap.fired(mode, late) == at }
-  } by {
-    only_rivals_take_over(keymap, model, mode, at, late, by_ms)
-  }
 }
 
 proof fn soonest_rival_takes_over(keymap: Keymap, model: Model, mode: Text, at: Int, soonest: Int) {
@@ -304,10 +282,8 @@ proof fn true_hold_is_listed(tight: TightHold, list: [TightHold], keymap: Keymap
 
   press = keymap.entries[tight.hold].binding.press
   prove is_late(tight.late_press(keymap, model), press, tight.spare_ms)
-  prove not leaves_time(keymap, tight.mode, press)
   if list.first_where(own => own.mode == tight.mode and own.hold == tight.hold) is some(other) {
     prove is_late(other.late_press(keymap, model), press, other.spare_ms)
-    prove other == tight
   }
 }
 

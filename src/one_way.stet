@@ -97,14 +97,7 @@ fn closable_modes(switches: [Switch]) -> Set<Text> {
 
   backs = switches.filter(switch => switch.move is :back).map(switch => switch.from)
   sources = sources_by_mode(switches)
-  closable = graph.reachable(backs, mode => sources.get(mode) else [])
-  prove every mode in closable.keys() {
-    if sources.get(mode) is some(group) {
-      every source in group { closable.has(source) }
-    }
-  }
-
-  closable
+  graph.reachable(backs, mode => sources.get(mode) else [])
 }
 
 // For each mode, those that have a "to" for it.
@@ -202,7 +195,4 @@ proof fn press_stays_below(
   claim ways.is_below(found.keymap, found.keymap.after(from, press), rank)
 
   only_live_entries_fire(found.keymap, found.model, from.mode, press)
-  if found.keymap.move_for(from.mode, press) is some(move) {
-    prove any switch in found.switches { switch.from == from.mode and switch.move == move }
-  }
 }

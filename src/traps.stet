@@ -293,7 +293,6 @@ pub proof fn can_go_on(keymap: Keymap, model: Model, from: Position, presses: [P
     }
   } by {
     follow_both(keymap, keymap.beginning(), play.presses, presses)
-    shown_by(keymap, model, Play { presses: play.presses + presses })
   }
 }
 

@@ -73,6 +73,8 @@ fn one_way_opens_in(found: Exploration, ways: WaysBack, mode: Text) -> List<OneW
   })
 }
 
+// Whether opening this mode gets a warning. If it can't be closed, nothing that's remembered can
+// help, so the spot that does without its opener says whether the player is trapped instead.
 fn is_one_way(found: Exploration, ways: WaysBack, mode: Text, opened: Text) -> Bool {
   proved require ways.fit(found.switches) and is_entered(found.keymap, opened)
   claim if result { never_returns(found.keymap, found.model, mode, opened) }

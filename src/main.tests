@@ -2,6 +2,11 @@
 import random
 import server/scenarios { CommandResult, run_command, write_file }
 import ./drawn { Damage, draw }
+import ./end_to_end/devices {
+  holding_home_opens_menu, home_opens_menu, home_opens_menu_in_play, home_switches_to_menu,
+  power_off, with_l4_model,
+}
+import ./end_to_end/harness { all_ok, check_with, refusal, with_tool }
 import ./samples { device_text }
 
 const racer = """
@@ -22,46 +27,44 @@ const racer_report = """
 
   """
 
-fn with_tool(scene: fn()) {
-  scenarios.run(
-    main,
-    autostart: false,
-    files: [("device", device_text), ("racer", racer), ("empty", ""), ("typo", "tap=a,too=b\ntap")],
-    scene,
-  )
+fn with_sample_files(scene: fn()) {
+  with_tool(() => {
+    write_file("device", device_text)
+    write_file("racer", racer)
+    write_file("empty", "")
+    write_file("typo", "tap=a,too=b\ntap")
+    scene()
+  })
 }
 
-fn all_ok(file: Str) -> Text { "{file}: PASS\n  model lite: ok\n  model pro: ok\n" }
-
 test "with no game, the defaults are checked" with scenarios {
-  with_tool(() => {
-    expect run_command("device") == CommandResult { stdout: all_ok("device") }
+  with_sample_files(() => {
+    expect run_command("device") == CommandResult { stdout: all_ok("device", ["lite", "pro"]) }
   })
 }
 
 test "a trap on one model fails the game, and no other game" with scenarios {
-  with_tool(() => {
+  with_sample_files(() => {
     expect run_command("device racer empty")
-      == CommandResult { exit_code: 1, stdout: racer_report + all_ok("empty") }
+      == CommandResult { exit_code: 1, stdout: racer_report + all_ok("empty", ["lite", "pro"]) }
   })
 }
 
 test "a game may start in its trap" with scenarios {
   with_tool(() => {
-    write_file("game", "mode=title,start")
     findings = [
       "    error: mode title is a trap, with no way to the system menu\n",
       "      the player starts there\n",
       "    warning: mode play is unreachable\n",
       "    warning: mode system is unreachable\n",
     ].join("")
-    expect run_command("device game").stdout
+    expect check_with(device_text, ["mode=title,start"]).stdout
       == "game: FAIL\n  model lite:\n{findings}  model pro:\n{findings}"
   })
 }
 
 test "a bad game is refused, and the rest are still checked" with scenarios {
-  with_tool(() => {
+  with_sample_files(() => {
     expect run_command("device typo racer") == CommandResult {
       exit_code: 2,
       stdout: racer_report,
@@ -73,15 +76,16 @@ test "a bad game is refused, and the rest are still checked" with scenarios {
 test "the highest exit code wins, in any order" with scenarios {
   games: List<Text> = ["empty", "racer", "typo"]  // By their own exit codes.
   (first, second) = (each(0..3), each(0..3))
-  with_tool(() => {
+  with_sample_files(() => {
     expect run_command("device {games[first]} {games[second]}").exit_code == max(first, second)
   })
 }
 
 test "a file's name can't send control characters to the terminal" with scenarios {
-  with_tool(() => {
+  with_sample_files(() => {
     write_file("game\u{1b}c", "")
-    expect run_command("device game\u{1b}c") == CommandResult { stdout: all_ok("game\u{fffd}c") }
+    expect run_command("device game\u{1b}c")
+      == CommandResult { stdout: all_ok("game\u{fffd}c", ["lite", "pro"]) }
   })
 }
 
@@ -113,7 +117,7 @@ test "a profile that a comment would swallow gets no verdict" with scenarios {
     ("# Rac" + "\0".repeat(racer.size), "U+0000"),
   )
 
-  with_tool(() => {
+  with_sample_files(() => {
     write_file("game", text)
     expect run_command("device game") == CommandResult {
       exit_code: 2,
@@ -123,14 +127,14 @@ test "a profile that a comment would swallow gets no verdict" with scenarios {
 }
 
 test "nothing is checked against a bad device" with scenarios {
-  with_tool(() => {
+  with_sample_files(() => {
     expect run_command("empty racer")
       == CommandResult { exit_code: 2, stderr: "empty: no model is declared\n" }
   })
 }
 
 test "a file that can't be read is refused" with scenarios {
-  with_tool(() => {
+  with_sample_files(() => {
     expect run_command("device lost")
       == CommandResult { exit_code: 2, stderr: "lost: no such file or folder\n" }
     expect run_command("").exit_code == 2
@@ -139,16 +143,15 @@ test "a file that can't be read is refused" with scenarios {
 
 test "binding a reserved combination fails a game" with scenarios {
   with_tool(() => {
-    write_file("game", "hold=power+a,ms=3000,do=horn")
-    expect run_command("device game") == CommandResult {
+    expect check_with(device_text, ["hold=power+a,ms=3000,do=horn"]) == CommandResult {
       exit_code: 1,
       stdout: """
         game: FAIL
-          error: hold power+a 3000ms (game:1) can't override the reserved hold power 2000ms (device:5)
+          error: hold power+a 3000ms (game:1) can't override the reserved hold power 2000ms (dev:5)
           model lite:
-            warning: action horn is unreachable: hold power+a 3000ms (game:1) loses to hold power 2000ms (device:5)
+            warning: action horn is unreachable: hold power+a 3000ms (game:1) loses to hold power 2000ms (dev:5)
           model pro:
-            warning: action horn is unreachable: hold power+a 3000ms (game:1) loses to hold power 2000ms (device:5)
+            warning: action horn is unreachable: hold power+a 3000ms (game:1) loses to hold power 2000ms (dev:5)
 
         """,
     }
@@ -165,12 +168,11 @@ test "a device is refused if an earlier reserved combination masks another" with
 }
 
 test "a masked binding gets one warning for all of its modes" with scenarios {
+  game: List<Text> = [
+    "tap=a,do=jump", "tap=paddle+a,do=jump", "mode=car", "tap=l1,to=car", "tap=b,to=play",
+  ]
   with_tool(() => {
-    write_file(
-      "game",
-      "tap=a,do=jump\ntap=paddle+a,do=jump\nmode=car\ntap=l1,to=car\ntap=b,to=play",
-    )
-    expect run_command("device game") == CommandResult {
+    expect check_with(device_text, game) == CommandResult {
       stdout: """
         game: PASS
           model lite: ok
@@ -183,9 +185,9 @@ test "a masked binding gets one warning for all of its modes" with scenarios {
 }
 
 test "an unreachable action comes with its reason" with scenarios {
+  game: List<Text> = ["mode=car", "in=car,tap=a,do=horn", "tap=l1+paddle,do=boost"]
   with_tool(() => {
-    write_file("game", "mode=car\nin=car,tap=a,do=horn\ntap=l1+paddle,do=boost")
-    expect run_command("device game") == CommandResult {
+    expect check_with(device_text, game) == CommandResult {
       stdout: """
         game: PASS
           model lite:
@@ -202,12 +204,11 @@ test "an unreachable action comes with its reason" with scenarios {
 }
 
 test "a menu that can't be left gets a warning" with scenarios {
+  game: List<Text> = [
+    "in=system,tap=b,do=duck", "in=system,tap=a,to=system", "in=system,tap=paddle,to=play",
+  ]
   with_tool(() => {
-    write_file(
-      "game",
-      "in=system,tap=b,do=duck\nin=system,tap=a,to=system\nin=system,tap=paddle,to=play",
-    )
-    expect run_command("device game") == CommandResult {
+    expect check_with(device_text, game) == CommandResult {
       stdout: """
         game: PASS
           model lite:
@@ -220,29 +221,11 @@ test "a menu that can't be left gets a warning" with scenarios {
   })
 }
 
-// A device with one model, and a menu in which both a and b do something.
-const handheld = """
-  model=lite,buttons=a+b+x+y+r1+home+power
-  mode=play,start
-  mode=system,menu
-  tap=home+r1,do=screenshot,reserved
-  in=play,tap=home,to=system
-  in=system,tap=a,do=choose
-  in=system,tap=b,to=play
-
-  """
-
-fn check_on_handheld(game: [Text], more_defaults: [Text] = []) -> CommandResult {
-  check_with(handheld + more_defaults.join("\n"), game)
-}
-
-fn refusal(message: Str) -> CommandResult { CommandResult { exit_code: 2, stderr: "{message}\n" } }
-
 test "a hold can't be as quick as a reserved tap, nor an exit too long to hold" with scenarios {
   with_tool(() => {
-    expect check_on_handheld(["hold=home+r1,ms=199,do=cheat"])
+    expect check_with(home_switches_to_menu, ["hold=home+r1,ms=199,do=cheat"])
       == refusal(`game:1: "ms" needs a whole number from 200 to 10000, but has "199"`)
-    expect check_on_handheld([
+    expect check_with(home_switches_to_menu, [
       "mode=photo", "in=play,tap=x,to=photo", "in=photo,hold=b,ms=10001,to=play",
     ]) == refusal(`game:3: "ms" needs a whole number from 200 to 10000, but has "10001"`)
   })
@@ -251,17 +234,17 @@ test "a hold can't be as quick as a reserved tap, nor an exit too long to hold" 
 test "an exit can't take five buttons" with scenarios {
   with_tool(() => {
     game: List<Text> = ["mode=photo", "in=play,tap=x,to=photo", "in=photo,tap=a+b+x+y+r1,to=play"]
-    expect check_on_handheld(game)
+    expect check_with(home_switches_to_menu, game)
       == refusal(`game:3: "tap" names 5 buttons, but a binding has at most 4`)
   })
 }
 
 const sleep = "hold=power,do=sleep,reserved"
-const power_off = "hold=power,ms=2000,do=power_off,reserved"
 
 test "a short reserved hold can't come above a long one" with scenarios {
+  device = "{home_switches_to_menu}\n# Power\n{sleep}\n{power_off}"
   with_tool(() => {
-    expect check_on_handheld(["tap=x,do=jump"], ["# Power", sleep, power_off]) == refusal(
+    expect check_with(device, ["tap=x,do=jump"]) == refusal(
       "dev:10: hold power 2000ms can never fire, since the reserved hold power 500ms (dev:9) takes its press"
     )
   })
@@ -277,7 +260,7 @@ test "presses at the limits are allowed, and so is a long reserved hold above a 
   ]
 
   with_tool(() => {
-    expect check_on_handheld(game, [power_off, sleep]) == CommandResult {
+    expect check_with("{home_switches_to_menu}\n{power_off}\n{sleep}", game) == CommandResult {
       exit_code: 1,
       stdout: """
         game: FAIL
@@ -294,53 +277,36 @@ test "presses at the limits are allowed, and so is a long reserved hold above a 
 
 test "a game's plain bindings leave the menu its buttons" with scenarios {
   with_tool(() => {
-    expect check_on_handheld(["tap=a,do=jump", "tap=b,do=duck"])
-      == CommandResult { stdout: "game: PASS\n  model lite: ok\n" }
+    expect check_with(home_switches_to_menu, ["tap=a,do=jump", "tap=b,do=duck"])
+      == CommandResult { stdout: all_ok("game", ["lite"]) }
   })
 }
 
 test "a game may name the menu, where its plain bindings neither mask nor are masked"
     with scenarios {
+  game: List<Text> = ["in=play+system,tap=b,do=duck", "tap=a,do=jump", "tap=a+x,do=dash"]
   with_tool(() => {
-    expect check_on_handheld(["in=play+system,tap=b,do=duck", "tap=a,do=jump", "tap=a+x,do=dash"])
-      == CommandResult {
-        stdout: """
-          game: PASS
-            model lite:
-              warning: mode system, the system menu, can't be left
-                to get there: tap home
-              warning: tap a+x (game:3) is masked by tap a (game:2) in play
-              warning: action dash is unreachable: tap a+x (game:3) loses to tap a (game:2)
+    expect check_with(home_switches_to_menu, game) == CommandResult {
+      stdout: """
+        game: PASS
+          model lite:
+            warning: mode system, the system menu, can't be left
+              to get there: tap home
+            warning: tap a+x (game:3) is masked by tap a (game:2) in play
+            warning: action dash is unreachable: tap a+x (game:3) loses to tap a (game:2)
 
-          """,
-      }
+        """,
+    }
   })
 }
 
 test "a plain binding is no way from the menu into a trap" with scenarios {
+  game: List<Text> = ["mode=photo", "tap=y,to=photo", "in=play,tap=y,do=reload"]
   with_tool(() => {
-    expect check_on_handheld(["mode=photo", "tap=y,to=photo", "in=play,tap=y,do=reload"])
-      == CommandResult {
-        stdout: "game: PASS\n  model lite:\n    warning: mode photo is unreachable\n",
-      }
+    expect check_with(home_switches_to_menu, game) == CommandResult {
+      stdout: "game: PASS\n  model lite:\n    warning: mode photo is unreachable\n",
+    }
   })
-}
-
-// A device whose menu is opened, and closes to where the player was.
-const one_model = """
-  model=lite,buttons=a+b+x+y+select+home
-  mode=play,start
-  mode=system,menu
-  in=play,tap=home,open=system
-  in=system,tap=b,back
-  """
-
-const two_models = "{one_model}\nmodel=pro,buttons=a+b+x+y+select+home+l4"
-
-fn check_with(device: Str, game: [Text]) -> CommandResult {
-  write_file("dev", device)
-  write_file("game", game.join("\n"))
-  run_command("dev game")
 }
 
 test "back returns to where a mode was opened, even after a switch" with scenarios {
@@ -355,14 +321,8 @@ test "back returns to where a mode was opened, even after a switch" with scenari
   ]
 
   with_tool(() => {
-    expect check_with(two_models, game) == CommandResult {
-      stdout: """
-        game: PASS
-          model lite: ok
-          model pro: ok
-
-        """,
-    }
+    expect check_with(with_l4_model(home_opens_menu_in_play), game)
+      == CommandResult { stdout: all_ok("game", ["lite", "pro"]) }
   })
 }
 
@@ -377,7 +337,7 @@ test "help is a trap if it closes to one" with scenarios {
   ]
 
   with_tool(() => {
-    expect check_with(two_models, game) == CommandResult {
+    expect check_with(with_l4_model(home_opens_menu_in_play), game) == CommandResult {
       exit_code: 1,
       stdout: """
         game: FAIL
@@ -407,7 +367,7 @@ test "a mode is a trap if it's entered with nothing remembered" with scenarios {
   ]
 
   with_tool(() => {
-    expect check_with(one_model, game) == CommandResult {
+    expect check_with(home_opens_menu_in_play, game) == CommandResult {
       exit_code: 1,
       stdout: """
         game: FAIL
@@ -434,7 +394,7 @@ test "modes that open one another in a circle are traps at any depth" with scena
   ]
 
   with_tool(() => {
-    expect check_with(two_models, game) == CommandResult {
+    expect check_with(with_l4_model(home_opens_menu_in_play), game) == CommandResult {
       exit_code: 1,
       stdout: """
         game: FAIL
@@ -463,7 +423,7 @@ test "opening the current mode gives no way back, and back still takes its press
   ]
 
   with_tool(() => {
-    expect check_with(one_model, game) == CommandResult {
+    expect check_with(home_opens_menu_in_play, game) == CommandResult {
       exit_code: 1,
       stdout: """
         game: FAIL
@@ -491,7 +451,7 @@ test "a trap's route may open the same mode twice" with scenarios {
   ]
 
   with_tool(() => {
-    expect check_with(one_model, game) == CommandResult {
+    expect check_with(home_opens_menu_in_play, game) == CommandResult {
       exit_code: 1,
       stdout: """
         game: FAIL
@@ -516,7 +476,7 @@ test "a menu that only goes back can't be left if nothing is remembered" with sc
   ]
 
   with_tool(() => {
-    expect check_with(one_model, game) == CommandResult {
+    expect check_with(home_opens_menu_in_play, game) == CommandResult {
       stdout: """
         game: PASS
           model lite:
@@ -532,28 +492,20 @@ test "a reserved binding may open the menu, and a bad line is refused as usual" 
   with_tool(() => {
     write_file(
       "dev",
-      one_model.replace("in=play,tap=home,open=system", "tap=home,open=system,reserved"),
+      home_opens_menu_in_play.replace(
+        "in=play,tap=home,open=system",
+        "tap=home,open=system,reserved",
+      ),
     )
     write_file("bad", "tap=a,back,to=play")
     write_file("game", "mode=movie\nin=play,tap=a,to=movie")
     expect run_command("dev bad game") == CommandResult {
       exit_code: 2,
-      stdout: "game: PASS\n  model lite: ok\n",
+      stdout: all_ok("game", ["lite"]),
       stderr: "bad:1: \"back\" doesn't go with \"to\"\n",
     }
   })
 }
-
-// A device whose way to the menu has no "in".
-const plain_home = """
-  model=lite,buttons=a+b+x+y+select+home
-  mode=play,start
-  mode=system,menu
-  tap=home,open=system
-  in=system,tap=b,back
-  """
-
-const with_pro = "{plain_home}\nmodel=pro,buttons=a+b+x+y+select+home+l4"
 
 test "a plain binding neither masks nor is masked in an exclusive mode" with scenarios {
   game: List<Text> = [
@@ -565,7 +517,7 @@ test "a plain binding neither masks nor is masked in an exclusive mode" with sce
   ]
 
   with_tool(() => {
-    expect check_with(plain_home, game) == CommandResult {
+    expect check_with(home_opens_menu, game) == CommandResult {
       stdout: """
         game: PASS
           model lite:
@@ -586,7 +538,7 @@ test "a plain binding is no way out of an exclusive mode" with scenarios {
   ]
 
   with_tool(() => {
-    expect check_with(with_pro, game) == CommandResult {
+    expect check_with(with_l4_model(home_opens_menu), game) == CommandResult {
       exit_code: 1,
       stdout: """
         game: FAIL
@@ -611,7 +563,7 @@ test "a plain binding is in no reachable mode if the player can't get past the e
   ]
 
   with_tool(() => {
-    expect check_with(with_pro, game) == CommandResult {
+    expect check_with(with_l4_model(home_opens_menu), game) == CommandResult {
       stdout: """
         game: PASS
           model lite:
@@ -627,7 +579,7 @@ test "a plain binding is in no reachable mode if the player can't get past the e
 
 test "a game that starts in the device's exclusive mode doesn't undo that" with scenarios {
   device = """
-    {plain_home}
+    {home_opens_menu}
     mode=keyboard,exclusive
     in=play,hold=select,open=keyboard
     in=keyboard,tap=a,do=type
@@ -657,7 +609,7 @@ test "a game that starts in the device's exclusive mode doesn't undo that" with 
 
 test "a game makes the device's mode exclusive for itself alone" with scenarios {
   with_tool(() => {
-    write_file("dev", plain_home)
+    write_file("dev", home_opens_menu)
     write_file("game", "mode=play,start,exclusive\nin=play,tap=a,do=jump")
     write_file("other", "tap=a,do=jump")
     expect run_command("dev game other") == CommandResult {
@@ -689,7 +641,7 @@ test "an exclusive mode may be a trap by only one way in" with scenarios {
   ]
 
   with_tool(() => {
-    expect check_with(plain_home, game) == CommandResult {
+    expect check_with(home_opens_menu, game) == CommandResult {
       exit_code: 1,
       stdout: """
         game: FAIL
@@ -706,7 +658,7 @@ test "an exclusive mode may be a trap by only one way in" with scenarios {
 
 test "a misused \"exclusive\" gets no verdict" with scenarios {
   with_tool(() => {
-    write_file("dev", plain_home)
+    write_file("dev", home_opens_menu)
     write_file("game", "mode=pause,exclusive=yes")
     write_file("other", "tap=a,do=jump,exclusive")
     expect run_command("dev game other") == refusal(
@@ -717,17 +669,17 @@ test "a misused \"exclusive\" gets no verdict" with scenarios {
 
 test "a game can't make the device's mode exclusive without starting there" with scenarios {
   with_tool(() => {
-    expect check_with(plain_home, ["mode=play,exclusive"])
+    expect check_with(home_opens_menu, ["mode=play,exclusive"])
       == refusal("game:1: mode play is already declared")
   })
 }
 
 test "a reserved combination is a way out of an exclusive mode, and can't be bound there"
     with scenarios {
-  device = plain_home.replace("open=system", "open=system,reserved")
+  device = home_opens_menu.replace("open=system", "open=system,reserved")
   game: List<Text> = ["mode=movie,exclusive", "tap=a,to=movie"]
   with_tool(() => {
-    expect check_with(device, game) == CommandResult { stdout: "game: PASS\n  model lite: ok\n" }
+    expect check_with(device, game) == CommandResult { stdout: all_ok("game", ["lite"]) }
     expect check_with(device, game + ["in=movie,tap=home,to=play"]) == CommandResult {
       exit_code: 1,
       stdout: """
@@ -740,34 +692,23 @@ test "a reserved combination is a way out of an exclusive mode, and can't be bou
   })
 }
 
-// A device whose menu is opened by a hold.
-const held_home = """
-  model=lite,buttons=a+b+x+y+home+power
-  mode=play,start
-  mode=system,menu
-  hold=home,open=system
-  in=system,tap=a,do=choose
-  tap=b,back
-  """
-
-const held_home_pro = "{held_home}\n{power_off}\nmodel=pro,buttons=a+b+x+y+home+power+l4"
-const lite_ok = "game: PASS\n  model lite: ok\n"
-
 test "the hold that opens the menu has to leave 200 ms to let go" with scenarios {
   spare = each(1, 199)
   with_tool(() => {
-    expect check_with(held_home, ["hold=home,ms={500 + spare},do=map"]) == CommandResult {
-      exit_code: 1,
-      stdout: """
-        game: FAIL
-          model lite:
-            error: hold home 500ms (dev:4) leaves only {spare}ms to let go before hold home {500 + spare}ms (game:1) in play
+    expect check_with(holding_home_opens_menu, ["hold=home,ms={500 + spare},do=map"])
+      == CommandResult {
+        exit_code: 1,
+        stdout: """
+          game: FAIL
+            model lite:
+              error: hold home 500ms (dev:4) leaves only {spare}ms to let go before hold home {500 + spare}ms (game:1) in play
 
-        """,
-    }
+          """,
+      }
 
-    expect check_with(held_home, ["hold=home+x,ms=501,do=zoom", "hold=home,ms=700,do=map"])
-      == CommandResult { stdout: lite_ok }
+    expect check_with(holding_home_opens_menu, [
+      "hold=home+x,ms=501,do=zoom", "hold=home,ms=700,do=map",
+    ]) == CommandResult { stdout: all_ok("game", ["lite"]) }
   })
 }
 
@@ -782,7 +723,7 @@ test "a tight hold is only a warning if a late release loses no move" with scena
   ]
 
   with_tool(() => {
-    expect check_with(held_home, game) == CommandResult {
+    expect check_with(holding_home_opens_menu, game) == CommandResult {
       stdout: """
         game: PASS
           model lite:
@@ -803,8 +744,9 @@ test "a reserved hold may take over, and a hold is tight only on a model that ha
     "hold=l4,do=jog",
   ]
 
+  device = with_l4_model("{holding_home_opens_menu}\n{power_off}")
   with_tool(() => {
-    expect check_with(held_home_pro, game) == CommandResult {
+    expect check_with(device, game) == CommandResult {
       exit_code: 1,
       stdout: """
         game: FAIL
@@ -823,7 +765,7 @@ test "a reserved hold may take over, and a hold is tight only on a model that ha
 
 test "a pause screen that never returns to the game gets a warning" with scenarios {
   with_tool(() => {
-    expect check_with(held_home, ["mode=pause", "tap=x,open=pause", "tap=b,do=duck"])
+    expect check_with(holding_home_opens_menu, ["mode=pause", "tap=x,open=pause", "tap=b,do=duck"])
       == CommandResult {
         stdout: """
           game: PASS
@@ -846,17 +788,19 @@ test "any move may be the way back, a \"to\" may be one-way, and a trap is only 
   ]
 
   with_tool(() => {
-    expect check_with(held_home, game) == CommandResult { stdout: lite_ok }
-    expect check_with(held_home, ["mode=pause,exclusive", "tap=x,open=pause"]) == CommandResult {
-      exit_code: 1,
-      stdout: """
-        game: FAIL
-          model lite:
-            error: mode pause is a trap, with no way to the system menu
-              to get there: tap x
+    expect check_with(holding_home_opens_menu, game)
+      == CommandResult { stdout: all_ok("game", ["lite"]) }
+    expect check_with(holding_home_opens_menu, ["mode=pause,exclusive", "tap=x,open=pause"])
+      == CommandResult {
+        exit_code: 1,
+        stdout: """
+          game: FAIL
+            model lite:
+              error: mode pause is a trap, with no way to the system menu
+                to get there: tap x
 
-        """,
-    }
+          """,
+      }
   })
 }
 
@@ -872,8 +816,9 @@ test "an \"open\" gets one warning for all of its modes, on a model that lacks t
     "in=pause,tap=l4,to=play",
   ]
 
+  device = with_l4_model("{holding_home_opens_menu}\n{power_off}")
   with_tool(() => {
-    expect check_with(held_home_pro, game) == CommandResult {
+    expect check_with(device, game) == CommandResult {
       stdout: """
         game: PASS
           model lite:
@@ -888,13 +833,13 @@ test "an \"open\" gets one warning for all of its modes, on a model that lacks t
 test "a game can't make the system menu exclusive, though it may start there" with scenarios {
   complaint = `"exclusive" on the system menu belongs in the device's file`
   with_tool(() => {
-    write_file("dev", held_home)
+    write_file("dev", holding_home_opens_menu)
     write_file("game", "mode=system,start,exclusive\nin=system,tap=x,to=play")
     write_file("bare", "mode=system,start,exclusive")
     write_file("fine", "mode=system,start\nin=system,tap=x,to=play")
     expect run_command("dev game bare fine") == CommandResult {
       exit_code: 2,
-      stdout: "fine: PASS\n  model lite: ok\n",
+      stdout: all_ok("fine", ["lite"]),
       stderr: "game:1: {complaint}\nbare:1: {complaint}\n",
     }
   })
@@ -904,7 +849,7 @@ test "the menu's loss of an action gets one warning, unless another press does i
     with scenarios {
   buy: Text = "in=system,tap=a,do=buy"
   with_tool(() => {
-    expect check_with(held_home, [buy, "tap=x,do=choose"]) == CommandResult {
+    expect check_with(holding_home_opens_menu, [buy, "tap=x,do=choose"]) == CommandResult {
       stdout: """
         game: PASS
           model lite:
@@ -913,9 +858,9 @@ test "the menu's loss of an action gets one warning, unless another press does i
         """,
     }
 
-    expect check_with(held_home, [buy, "in=system,tap=x,do=choose"])
-      == CommandResult { stdout: lite_ok }
-    expect check_with(held_home, [buy]) == CommandResult {
+    expect check_with(holding_home_opens_menu, [buy, "in=system,tap=x,do=choose"])
+      == CommandResult { stdout: all_ok("game", ["lite"]) }
+    expect check_with(holding_home_opens_menu, [buy]) == CommandResult {
       stdout: """
         game: PASS
           model lite:
@@ -941,7 +886,7 @@ test "each kind of error and warning has its place in the report" with scenarios
   ]
 
   with_tool(() => {
-    expect check_with("{held_home}\ntap=power,do=mute", game) == CommandResult {
+    expect check_with("{holding_home_opens_menu}\ntap=power,do=mute", game) == CommandResult {
       exit_code: 1,
       stdout: """
         game: FAIL
@@ -962,7 +907,7 @@ test "each kind of error and warning has its place in the report" with scenarios
 test "a lost move is an error even with another way out, and comes before a menu that can't be left"
     with scenarios {
   with_tool(() => {
-    expect check_with(held_home, ["hold=home,ms=600,to=system", "tap=x,open=system"])
+    expect check_with(holding_home_opens_menu, ["hold=home,ms=600,to=system", "tap=x,open=system"])
       == CommandResult {
         exit_code: 1,
         stdout: """

@@ -1,6 +1,7 @@
 // The command itself: the files that it's given, and its exit codes. The tests of each rule are in
 // end_to_end/, by subject.
 import server/scenarios { CommandResult, run_command, write_file }
+import ./end_to_end/devices { power_is_reserved }
 import ./end_to_end/harness { all_ok, with_tool }
 import ./samples { device_text }
 
@@ -51,6 +52,19 @@ test "a bad game is refused, and the rest are still checked" with scenarios {
       exit_code: 2,
       stdout: racer_report,
       stderr: "typo:1: unknown key \"too\"\ntypo:2: \"tap\" needs a value\n",
+    }
+  })
+}
+
+test "a game is still checked after an undeclared mode and a missing file" with scenarios {
+  with_tool(() => {
+    write_file("dev", power_is_reserved)
+    write_file("typo", "mode=pause\ntap=x,open=Pause")
+    write_file("empty", "")
+    expect run_command("dev typo lost empty") == CommandResult {
+      exit_code: 2,
+      stdout: all_ok("empty", ["lite"]),
+      stderr: "typo:2: mode Pause isn't declared\nlost: no such file or folder\n",
     }
   })
 }

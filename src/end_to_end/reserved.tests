@@ -1,7 +1,9 @@
 // Reserved combinations, which no game or mode can take away.
 import server/scenarios { CommandResult, run_command, write_file }
 import ../samples { device_text }
-import ./devices { home_opens_menu, home_opens_menu_in_play, home_switches_to_menu, power_off }
+import ./devices {
+  home_opens_menu, home_opens_menu_in_play, home_switches_to_menu, power_is_reserved, power_off,
+}
 import ./harness { all_ok, check_with, refusal, with_tool }
 
 const sleep = "hold=power,do=sleep,reserved"
@@ -96,6 +98,27 @@ test "a reserved combination is a way out of an exclusive mode, and can't be bou
       stdout: """
         game: FAIL
           error: tap home (game:3) can't override the reserved tap home (dev:4)
+          model lite: ok
+
+        """,
+    }
+  })
+}
+
+test "each attempt on a reserved combination is an error, in line order" with scenarios {
+  game: List<Text> = [
+    "hold=power+a,ms=3000,do=horn",
+    "tap=power,do=horn",
+    "in=play,hold=power,ms=2000,to=system",
+  ]
+
+  with_tool(() => {
+    expect check_with(power_is_reserved, game) == CommandResult {
+      exit_code: 1,
+      stdout: """
+        game: FAIL
+          error: hold power+a 3000ms (game:1) can't override the reserved hold power 2000ms (dev:4)
+          error: hold power 2000ms (game:3) can't override the reserved hold power 2000ms (dev:4)
           model lite: ok
 
         """,

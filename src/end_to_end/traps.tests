@@ -1,7 +1,7 @@
 // Traps, and the presses that lead into them.
 import server/scenarios { CommandResult }
 import ../samples { device_text }
-import ./devices { home_opens_menu_in_play, with_l4_model }
+import ./devices { home_opens_menu_in_play, power_is_reserved, with_l4_model }
 import ./harness { all_ok, check_with, with_tool }
 
 test "a game may start in its trap" with scenarios {
@@ -170,6 +170,30 @@ test "a trap's route may open the same mode twice" with scenarios {
               to get there: tap select, tap y, hold a+x 500ms, tap select
             error: mode help is a trap when entered this way, with no way to the system menu
               to get there: tap select, tap y, hold a+x 500ms, tap select, tap y
+
+        """,
+    }
+  })
+}
+
+test "a trap is found in a file with a byte-order mark, CR LF and comments" with scenarios {
+  game: List<Text> = [
+    "\u{feff}# Racing\r",
+    "\r",
+    "  tap=a,to=car,  # Declared below.\r",
+    "mode=car,exclusive\r",
+    "tap=a+b,to=play",
+  ]
+
+  with_tool(() => {
+    expect check_with(power_is_reserved, game) == CommandResult {
+      exit_code: 1,
+      stdout: """
+        game: FAIL
+          model lite:
+            error: mode car is a trap, with no way to the system menu
+              to get there: tap a
+            warning: tap a+b (game:5) is masked by tap a (game:3) in play
 
         """,
     }

@@ -1,5 +1,14 @@
-import ./profiles { Device, Game }
-import ./samples { device_text, layered, lite }
+import ./samples { device_with, layered, layered_on, lite, place_of }
+
+// Each binding that a player of the lite could try in this mode, and the one that its press fires.
+fn tried_in(keymap: Keymap, mode: Text) -> List<(Text, Text)> {
+  trials = Controls.new(keymap, lite()).trials(mode)
+  trials.map(trial => (place_of(keymap, trial.tried), place_of(keymap, trial.fired)))
+}
+
+fn lost_in(keymap: Keymap, mode: Text) -> List<(Text, Text)> {
+  tried_in(keymap, mode).filter(((tried, fired)) => fired != tried)
+}
 
 test "a press goes to the first binding that takes it, with or without an \"in\"" {
   keymap = layered([
@@ -9,19 +18,14 @@ test "a press goes to the first binding that takes it, with or without an \"in\"
     "tap=paddle,do=boost",
     "mode=car",
   ])
-  places = keymap.entries.map(entry => entry.binding.place.describe())
   (mode, winner) = each(("play", "game:1"), ("car", "game:2"))
-  lost = Controls.new(keymap, lite()).trials(mode).filter(trial => trial.fired != trial.tried)
-  expect lost.map(trial => (places[trial.tried], places[trial.fired])) == [("game:3", winner)]
+  expect lost_in(keymap, mode) == [("game:3", winner)]
 }
 
 test "in the menu, a press passes over a game's plain bindings to the default that takes it" {
-  device = Device.parse("device", "{device_text}\ntap=l1,do=mute\ntap=l1+a,do=shot")
-  keymap = Keymap.new(device, Game.parse("game", "tap=a,do=jump", device))
-  places = keymap.entries.map(entry => entry.binding.place.describe())
+  keymap = layered_on(device_with(["tap=l1,do=mute", "tap=l1+a,do=shot"]), ["tap=a,do=jump"])
   (mode, winner) = each(("play", "game:1"), ("system", "device:8"))
-  lost = Controls.new(keymap, lite()).trials(mode).filter(trial => trial.fired != trial.tried)
-  expect lost.map(trial => (places[trial.tried], places[trial.fired])) == [("device:9", winner)]
+  expect lost_in(keymap, mode) == [("device:9", winner)]
 }
 
 test "a binding that names many modes loses in each to the first that takes its press there" {
@@ -32,23 +36,18 @@ test "a binding that names many modes loses in each to the first that takes its 
     "in=boat,tap=a,do=row",
     "mode=car\nmode=boat\nmode=map",
   ])
-  places = keymap.entries.map(entry => entry.binding.place.describe())
   (mode, winner) = each(("car", "game:1"), ("play", "game:2"), ("boat", "game:3"))
-  trials = Controls.new(keymap, lite()).trials(mode)
-  expect trials.map(trial => (places[trial.tried], places[trial.fired])).has(("game:3", winner))
+  expect tried_in(keymap, mode).has(("game:3", winner))
 }
 
 test "in an exclusive mode, a press passes over both files' plain bindings, but not a reserved one" {
-  lines = [
+  device = device_with([
     "mode=keys,exclusive",
     "tap=l1,do=mute",
     "in=keys,tap=l1+a,do=shift",
     "in=keys,hold=power,ms=3000,do=nap",
-  ].join("\n")
-  device = Device.parse("device", "{device_text}\n{lines}")
-  keymap = Keymap.new(device, Game.parse("game", "tap=a,do=jump\ntap=a+b,do=roll", device))
-  places = keymap.entries.map(entry => entry.binding.place.describe())
-  trials = Controls.new(keymap, lite()).trials("keys")
-  expect trials.map(trial => (places[trial.tried], places[trial.fired]))
+  ])
+  keymap = layered_on(device, ["tap=a,do=jump", "tap=a+b,do=roll"])
+  expect tried_in(keymap, "keys")
     == [("device:5", "device:5"), ("device:10", "device:10"), ("device:11", "device:5")]
 }

@@ -1,10 +1,8 @@
-import ./profiles { Device, Game }
-import ./samples { device_text, layered, lite, pro }
+import ./samples { device_with, layered, layered_on, lite, place_of, pro }
 
 fn masks(keymap: Keymap, model: Model) -> List<Text> {
-  places = keymap.entries.map(entry => entry.binding.place.describe())
   find_masks(Exploration.new(keymap, model))
-    .map(mask => "{places[mask.masked]} by {places[mask.by]} in {mask.mode}")
+    .map(mask => "{place_of(keymap, mask.masked)} by {place_of(keymap, mask.by)} in {mask.mode}")
 }
 
 test "part of a combination, a shorter hold or the same press masks a later line" {
@@ -23,11 +21,8 @@ test "replacing the same press from a higher layer isn't reported" {
 }
 
 test "a game masks a default, and a reserved combination does too" {
-  device = Device.parse(
-    "device",
-    "{device_text}\nin=play,tap=l1+a,do=shot\nin=play,hold=power,ms=2000,do=nap",
-  )
-  keymap = Keymap.new(device, Game.parse("game", "tap=a,do=jump", device))
+  device = device_with(["in=play,tap=l1+a,do=shot", "in=play,hold=power,ms=2000,do=nap"])
+  keymap = layered_on(device, ["tap=a,do=jump"])
   expect masks(keymap, pro()) == ["device:8 by game:1 in play", "device:9 by device:5 in play"]
 }
 

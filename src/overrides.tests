@@ -1,4 +1,4 @@
-import ./samples { device, device_text, game }
+import ./samples { device, device_with, game, game_on }
 
 fn overridden(press: Str) -> List<Text> {
   find_overrides(device(), game(["{press},do=horn"])).map(found => found.reserved.describe())
@@ -10,9 +10,10 @@ test "a reserved combination can't be bound, even with more buttons or a longer 
 }
 
 test "each attempt is paired with the reserved binding that its press fires" {
-  lines = "tap=l1+b,do=mute,reserved\ntap=l1+a,do=shot,reserved\ntap=a,do=wake,reserved"
-  strict = Device.parse("device", "{device_text}\n{lines}")
-  profile = Game.parse("game", "tap=a+l1,do=roll\ntap=b,do=duck\ntap=a+b,do=jump", strict)
+  strict = device_with([
+    "tap=l1+b,do=mute,reserved", "tap=l1+a,do=shot,reserved", "tap=a,do=wake,reserved",
+  ])
+  profile = game_on(strict, ["tap=a+l1,do=roll", "tap=b,do=duck", "tap=a+b,do=jump"])
   expect find_overrides(strict, profile)
       .map(found => (found.attempt.place.line, found.reserved.place.line))
     == [(1, 9), (3, 10)]
@@ -25,5 +26,5 @@ test "a tap, a shorter hold and an ordinary default are free" {
 test "a plain binding is an attempt even if the menu is the only mode" {
   text = "model=mini,buttons=a\nmode=system,start,menu\ntap=a,do=wake,reserved"
   strict = Device.parse("device", text)
-  expect find_overrides(strict, Game.parse("game", "tap=a,do=jump", strict)).size == 1
+  expect find_overrides(strict, game_on(strict, ["tap=a,do=jump"])).size == 1
 }

@@ -1,5 +1,5 @@
 import unicode
-import ./samples { device, device_text, game, press }
+import ./samples { device, device_text, device_text_with, game, press }
 
 fn game_errors(lines: [Text]) -> List<Text> {
   _ = game(lines) catch e { return e.messages }
@@ -10,6 +10,8 @@ fn device_errors(text: Str) -> List<Text> {
   _ = Device.parse("device", text) catch e { return e.messages }
   []
 }
+
+fn added_line_errors(lines: [Text]) -> List<Text> { device_errors(device_text_with(lines)) }
 
 test "a device has models, modes and defaults" {
   sample = device()
@@ -77,13 +79,13 @@ test "a misspelled name is found in either file, wherever it is in a list" {
   )
 
   expect game_errors(["tap=b,do=duck", options]) == ["game:2: {message}"]
-  expect device_errors("{device_text}\n{options}") == ["device:8: {message}"]
+  expect added_line_errors([options]) == ["device:8: {message}"]
 }
 
 test "a model or a mode can't have another kind of line's keys" {
   (kind, line) = each(("model", "model=mini,buttons=a"), ("mode", "mode=car"))
   option = each("ms=9", "in=play", "do=jump", "to=play", "open=play", "back", "reserved")
-  expect device_errors("{device_text}\n{line},{option}")
+  expect added_line_errors(["{line},{option}"])
     == ["device:8: \"{option.cut('=').0}\" doesn't go with \"{kind}\""]
 }
 
@@ -112,7 +114,7 @@ test "nothing is declared twice" {
     ("mode=car,menu", `"menu" is already on mode system`),
   )
 
-  expect device_errors("{device_text}\n{line}") == ["device:8: {message}"]
+  expect added_line_errors([line]) == ["device:8: {message}"]
 }
 
 test "a press that's out of a player's reach is a bad line in either file" {
@@ -126,7 +128,7 @@ test "a press that's out of a player's reach is a bad line in either file" {
 
   expect game_errors(["{options},do=jump"]) == ["game:1: {message}"]
   line = "{options},do=jump{each("", ",reserved")}"
-  expect device_errors("{device_text}\n{line}") == ["device:8: {message}"]
+  expect added_line_errors([line]) == ["device:8: {message}"]
 }
 
 test "a binding may have four buttons, and a model or an \"in\" any number of names" {
@@ -136,7 +138,7 @@ test "a binding may have four buttons, and a model or an \"in\" any number of na
 }
 
 test "each reserved binding that can never fire is listed, with the first that takes its press" {
-  lines = [
+  lines: List<Text> = [
     "tap=l1,do=aim",
     "tap=a+b,do=mute,reserved",
     "tap=b,do=back,reserved",
@@ -144,8 +146,8 @@ test "each reserved binding that can never fire is listed, with the first that t
     "tap=l1+b,do=shot,reserved",
     "hold=a+b,do=reset,reserved",
     "hold=power+a,ms=2000,do=reboot,reserved",
-  ].join("\n")
-  expect device_errors("{device_text}\n{lines}") == [
+  ]
+  expect added_line_errors(lines) == [
     "device:11: tap b+a can never fire, since the reserved tap a+b (device:9) takes its press",
     "device:12: tap l1+b can never fire, since the reserved tap b (device:10) takes its press",
     "device:14: hold power+a 2000ms can never fire, since the reserved hold power 2000ms (device:5) takes its press",
@@ -153,7 +155,7 @@ test "each reserved binding that can never fire is listed, with the first that t
 }
 
 test "reserved bindings that can never fire are listed only if nothing else is wrong" {
-  masked = "{device_text}\nhold=power,ms=2000,do=sleep,reserved"
+  masked = device_text_with(["hold=power,ms=2000,do=sleep,reserved"])
   (text, message) = each(
     ("{masked}\ntap=a,turbo", `device:9: unknown key "turbo"`),
     ("{masked}\ntap=z,do=jump", "device:9: no model has the button z"),
@@ -174,8 +176,8 @@ test "\"exclusive\" is a flag, and only for a mode's line" {
   )
 
   expect game_errors([line]) == ["game:1: {message}"]
-  expect device_errors("{device_text}\n{line}") == ["device:8: {message}"]
-  expect device_errors("{device_text}\nmodel=mini,buttons=a,exclusive")
+  expect added_line_errors([line]) == ["device:8: {message}"]
+  expect added_line_errors(["model=mini,buttons=a,exclusive"])
     == [`device:8: "exclusive" doesn't go with "model"`]
 }
 

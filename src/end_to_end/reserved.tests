@@ -1,6 +1,6 @@
 // Reserved combinations, which no game or mode can take away.
 import server/scenarios { CommandResult, run_command, write_file }
-import ../samples { device_text }
+import ../samples { device_text, device_text_with }
 import ./devices {
   home_opens_menu, home_opens_menu_in_play, home_switches_to_menu, power_is_reserved, power_off,
 }
@@ -27,7 +27,7 @@ test "binding a reserved combination fails a game" with scenarios {
 
 test "a device is refused if an earlier reserved combination masks another" with scenarios {
   with_tool(() => {
-    write_file("device", "{device_text}\ntap=l1,do=mute,reserved\ntap=l1+a,do=shot,reserved")
+    write_file("device", device_text_with(["tap=l1,do=mute,reserved", "tap=l1+a,do=shot,reserved"]))
     expect run_command("device") == refusal(
       "device:9: tap l1+a can never fire, since the reserved tap l1 (device:8) takes its press"
     )

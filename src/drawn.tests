@@ -9,12 +9,12 @@ pub type Jump = to(Int) | open(Int) | back
 // mN.
 pub data Line {
   owner: Owner,
-  number: Int,  // In its own file.
+  number: Int = 0,  // In its own file. `File.write` sets it.
   buttons: List<Int>,
-  ms: Int,
+  ms: Int = 0,
   only_in: List<Int>,  // Empty if it has no "in".
-  jump: Jump?,
-  action: Int?,
+  jump: Jump? = none,
+  action: Int? = none,
 }
 
 // A line of a file, which may have no options. Its end may have a comma, spaces and a comment.
@@ -124,33 +124,32 @@ fn File.declare(edit self, edit rng: Rng, mode: Int, start: Int?, menu: Int?) {
   @add(edit rng, options)
 }
 
-fn File.bind(edit self, edit rng: Rng, owner: Owner, known_modes: [Int]) -> Line {
-  buttons = some_of(edit rng, all_buttons)
-  ms = one_of(edit rng, times)
-  var options: List<Text> = ["{if ms == 0 { "tap" } else { "hold" }}={joined(buttons)}"]
-  if ms != 0 and (ms != 500 or rng.below(3) == 0) { options.push("ms={ms}") }
-  if owner is :reserved { options.push("reserved") }
-
-  only_in = if owner is :reserved or rng.below(4) == 0 {
-    []
-  } else {
-    some_of(edit rng, known_modes)
-  }
-
-  if not only_in.is_empty() { options.push(in_option(only_in)) }
-
-  jump: Jump? = if rng.below(4) == 0 { none } else { any_jump(edit rng, known_modes) }
-  if jump is some(own) { options.push(own.option()) }
-
-  // There are few enough actions that lines often share one.
-  action: Int? = if jump is not none and rng.below(4) == 0 { none } else { rng.below(10) }
-  if action is some(number) { options.push("do=act{number}") }
+// Adds a binding to the file, and returns it with its line's number.
+fn File.write(edit self, edit rng: Rng, line: Line) -> Line {
+  var options: List<Text> = ["{if line.ms == 0 { "tap" } else { "hold" }}={joined(line.buttons)}"]
+  if line.ms != 0 and (line.ms != 500 or rng.below(3) == 0) { options.push("ms={line.ms}") }
+  if line.owner is :reserved { options.push("reserved") }
+  if not line.only_in.is_empty() { options.push(in_option(line.only_in)) }
+  if line.jump is some(jump) { options.push(jump.option()) }
+  if line.action is some(action) { options.push("do=act{action}") }
 
   @add(edit rng, options)
-  Line { owner, number: @rows.size, buttons, ms, only_in, jump, action }
+  Line { ..line, number: @rows.size }
 }
 
 fn in_option(named: [Int]) -> Text { "in={named.map(mode => "m{mode}").join("+")}" }
+
+fn File.bind(edit self, edit rng: Rng, owner: Owner, known_modes: [Int]) -> Line {
+  buttons = some_of(edit rng, all_buttons)
+  ms = one_of(edit rng, times)
+  is_plain = owner is :reserved or rng.below(4) == 0
+  only_in = if is_plain { [] } else { some_of(edit rng, known_modes) }
+  jump: Jump? = if rng.below(4) == 0 { none } else { any_jump(edit rng, known_modes) }
+
+  // There are few enough actions that lines often share one.
+  action: Int? = if jump is not none and rng.below(4) == 0 { none } else { rng.below(10) }
+  @write(edit rng, Line { owner, buttons, ms, only_in, jump, action })
+}
 
 fn any_jump(edit rng: Rng, known_modes: [Int]) -> Jump {
   mode = one_of(edit rng, known_modes)
@@ -180,9 +179,8 @@ pub fn draw_maze(edit rng: Rng) -> Drawn {
     device.declare(edit rng, mode, start, menu)
     for button in some_of(edit rng, all_buttons) {
       jump = if button == 0 and rng.below(2) == 0 { :back } else { any_jump(edit rng, modes) }
-      game.add(edit rng, ["in=m{mode}", "tap={button_names[button]}", jump.option()])
-      (buttons, only_in, number) = ([button].list(), [mode].list(), game.rows.size)
-      lines.push(Line { owner: :game, number, buttons, ms: 0, only_in, jump, action: none })
+      line = Line { owner: :game, buttons: [button], only_in: [mode], jump }
+      lines.push(game.write(edit rng, line))
     }
   }
 
@@ -196,9 +194,7 @@ pub fn Drawn.add_holds(edit self, edit rng: Rng) {
     buttons = some_of(edit rng, all_buttons)
     only_in = some_of(edit rng, modes)
     jump = if rng.below(2) == 0 { shared } else { any_jump(edit rng, modes) }
-    @game.add(edit rng, ["hold={joined(buttons)}", "ms={ms}", in_option(only_in), jump.option()])
-    number = @game.rows.size
-    @lines.push(Line { owner: :game, number, buttons, ms, only_in, jump, action: none })
+    @lines.push(@game.write(edit rng, Line { owner: :game, buttons, ms, only_in, jump }))
   }
 }
 
@@ -213,8 +209,7 @@ pub fn Drawn.crowd_menu(edit self, edit rng: Rng) {
 
 fn File.add_tap(edit self, edit rng: Rng, owner: Owner, mode: Int) -> Line {
   (buttons, action) = (some_of(edit rng, all_buttons), rng.below(3))
-  @add(edit rng, ["tap={joined(buttons)}", "in=m{mode}", "do=act{action}"])
-  Line { owner, number: @rows.size, buttons, ms: 0, only_in: [mode], jump: none, action }
+  @write(edit rng, Line { owner, buttons, only_in: [mode], action })
 }
 
 // Adds a reserved binding at the end of the device's file, which may make that invalid.

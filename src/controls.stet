@@ -114,7 +114,7 @@ pub fn Controls.new(keymap: Keymap, model: Model) -> Controls {
     if entry.binding.modes is not none { continue }
     match entry.layer {
       :game_plain => game_plain.push(at)
-      :device_everywhere => device_plain.push(at)
+      :device_plain => device_plain.push(at)
       else => everywhere.push(at)
     }
   }

@@ -5,17 +5,17 @@ import ./presses { Press }
 import ./profiles { Device, Game }
 import ./reserved { no_reserved_is_masked, reserved_among }
 
-// From the top down. A game's plain bindings are those with no "in".
-pub type Layer = reserved | game_mode | game_plain | device_mode | device_everywhere
+// From the top down. Plain bindings are those that have no "in", and aren't reserved.
+pub type Layer = reserved | game_mode | game_plain | device_mode | device_plain
 
 // A system menu that's exclusive counts as exclusive.
 pub type ModeKind = ordinary | menu | exclusive
 
 // Reserved bindings have no "in", but no kind of mode may shut them out.
 pub table lets_in(kind: ModeKind, layer: Layer) -> Bool {
-  :menu      | :game_plain                       => false
-  :exclusive | :game_plain or :device_everywhere => false
-  _          | _                                 => true
+  :menu      | :game_plain                  => false
+  :exclusive | :game_plain or :device_plain => false
+  _          | _                            => true
 }
 
 pub data Entry { layer: Layer, binding: Binding }
@@ -51,7 +51,7 @@ pub fn Keymap.new(device: Device, game: Game) -> Keymap {
       + entries_of(:game_mode, device, game)
       + entries_of(:game_plain, device, game)
       + entries_of(:device_mode, device, game)
-      + entries_of(:device_everywhere, device, game)
+      + entries_of(:device_plain, device, game)
 
   Keymap {
     modes: device.modes + game.modes,
@@ -80,7 +80,7 @@ spec fn written_in(layer: Layer, device: Device, game: Game) -> [Binding] {
     :game_mode => game.bindings.filter(own => own.modes is not none)
     :game_plain => game.bindings.filter(own => own.modes is none)
     :device_mode => device.bindings.filter(own => not own.is_reserved and own.modes is not none)
-    :device_everywhere => device.bindings.filter(own => not own.is_reserved and own.modes is none)
+    :device_plain => device.bindings.filter(own => not own.is_reserved and own.modes is none)
   }
 }
 
@@ -97,17 +97,16 @@ fn ordinary_layers(device: Device, game: Game) -> List<Entry> {
     == entries_of(:game_mode, device, game)
       + entries_of(:game_plain, device, game)
       + entries_of(:device_mode, device, game)
-      + entries_of(:device_everywhere, device, game)
+      + entries_of(:device_plain, device, game)
 
   defaults = device.bindings.filter(binding => not binding.is_reserved)
   prove defaults.filter(binding => binding.modes is not none)
     == written_in(:device_mode, device, game)
-  prove defaults.filter(binding => binding.modes is none)
-    == written_in(:device_everywhere, device, game)
+  prove defaults.filter(binding => binding.modes is none) == written_in(:device_plain, device, game)
   as_layer(:game_mode, game.bindings.filter(binding => binding.modes is not none))
     + as_layer(:game_plain, game.bindings.filter(binding => binding.modes is none))
     + as_layer(:device_mode, defaults.filter(binding => binding.modes is not none))
-    + as_layer(:device_everywhere, defaults.filter(binding => binding.modes is none))
+    + as_layer(:device_plain, defaults.filter(binding => binding.modes is none))
 }
 
 fn as_layer(layer: Layer, bindings: [Binding]) -> List<Entry> {
@@ -121,7 +120,7 @@ fn as_layer(layer: Layer, bindings: [Binding]) -> List<Entry> {
 pub spec fn Keymap.covers(self, entry: Entry, mode: Text) -> Bool {
   entry.binding.covers(mode)
     and not (entry.layer is :game_plain and mode == @menu)
-    and not (entry.layer is :game_plain | :device_everywhere and @exclusive.has(mode))
+    and not (entry.layer is :game_plain | :device_plain and @exclusive.has(mode))
 }
 
 // The entry fires on this press, unless another comes before it.

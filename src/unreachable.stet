@@ -185,7 +185,7 @@ pub data MenuLoss { action: Text, trial: Trial }
 spec fn MenuLoss.is_taken(self, keymap: Keymap, model: Model) -> Bool {
   @trial.is_true(keymap, model, keymap.menu)
     and keymap.entries[@trial.tried].binding.action == @action
-    and keymap.entries[@trial.tried].layer is :reserved | :device_mode | :device_everywhere
+    and keymap.entries[@trial.tried].layer is :reserved | :device_mode | :device_plain
     and keymap.entries[@trial.fired].layer is :game_mode | :game_plain
 }
 

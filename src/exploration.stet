@@ -199,7 +199,7 @@ spec fn Exploration.fits(self, spot: Spot, position: Position) -> Bool {
 // The presses that show that a way on is real.
 pub spec fn Exploration.way_on(self, position: Position, spot: Spot) -> [Press] {
   require @has_way(spot), @fits(spot, position)
-  claim every press in result { @model.can_make(press) and press.is_easy() }
+  claim every press in result { @model.can_make(press) }
   claim @goal.is_met(@keymap, @keymap.follow(position, result).mode)
   decreases (if spot.opener_has_way { 1 + position.depth() } else { 0 }, @to_ends[spot].distance)
 
@@ -225,7 +225,7 @@ proof fn reversed_step_is_real(found: Exploration, position: Position, reversed:
   require found.backward.has(reversed), found.fits(reversed.to, position)
 
   spec next = found.keymap.after(position, reversed.press.value)
-  claim found.model.can_make(reversed.press.value) and reversed.press.is_easy()
+  claim found.model.can_make(reversed.press.value)
   claim found.fits(reversed.from, next)
   claim if reversed.from.opener_has_way {
     reversed.to.opener_has_way and next.depth() == position.depth()

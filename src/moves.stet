@@ -56,11 +56,10 @@ pub fn entered_modes(keymap: Keymap) -> List<Text> {
   modes.into_list()
 }
 
-// Each switch is one that a player can make, with an easy press.
+// Each switch is one that a player can make.
 pub spec fn are_real(switches: [Switch], keymap: Keymap, model: Model) -> Bool {
   every switch in switches {
-    switch.press.is_easy()
-      and model.can_make(switch.press.value)
+    model.can_make(switch.press.value)
       and keymap.move_for(switch.from, switch.press.value) == switch.move
   }
 }

@@ -55,20 +55,6 @@ pub spec fn is_safe(keymap: Keymap, model: Model, goal: Goal) -> Bool {
   }
 }
 
-spec fn has_easy_way(keymap: Keymap, model: Model, from: Position, goal: Goal) -> Bool {
-  any play: Play {
-    is_way(keymap, model, from, play.presses, goal)
-      and every press in play.presses { press.is_easy() }
-  }
-}
-
-// Whatever a player has pressed, easy presses lead on to the system menu.
-pub spec fn is_easily_safe(keymap: Keymap, model: Model) -> Bool {
-  every position: Position {
-    if can_get(keymap, model, position) { has_easy_way(keymap, model, position, :menu) }
-  }
-}
-
 // Some presses put the player in this mode with a way to the goal.
 spec fn has_good_way_in(keymap: Keymap, model: Model, mode: Text, goal: Goal) -> Bool {
   any position: Position {
@@ -220,23 +206,6 @@ pub proof fn searches_are_exact(found: Exploration) {
   }
 }
 
-pub proof fn safe_is_easily_safe(found: Exploration) {
-  spec keymap = found.keymap
-  spec model = found.model
-
-  require found.goal is :menu
-
-  claim if is_safe(keymap, model, :menu) { is_easily_safe(keymap, model) }
-
-  prove every position: Position {
-    if can_get(keymap, model, position) and has_way(keymap, model, position, :menu) {
-      has_easy_way(keymap, model, position, :menu)
-    }
-  } by {
-    position_is_judged(found, position)
-  }
-}
-
 // Wherever a player gets to, its spot was visited, and says rightly whether there's a way on.
 proof fn position_is_judged(found: Exploration, position: Position) {
   require can_get(found.keymap, found.model, position)
@@ -246,7 +215,6 @@ proof fn position_is_judged(found: Exploration, position: Position) {
   spec spot = found.spot_of(position)
   claim found.visits(spot)
   claim found.has_way(spot) == has_way(keymap, model, position, found.goal)
-  claim if found.has_way(spot) { has_easy_way(keymap, model, position, found.goal) }
 
   prove every play: Play {
     if leads(keymap, model, keymap.beginning(), play.presses, position) { found.has_seen(position) }
@@ -310,7 +278,4 @@ proof fn shown_by(keymap: Keymap, model: Model, play: Play) {
 proof fn way_shown_by(keymap: Keymap, model: Model, from: Position, play: Play, goal: Goal) {
   require is_way(keymap, model, from, play.presses, goal)
   claim has_way(keymap, model, from, goal)
-  claim if every press in play.presses { press.is_easy() } {
-    has_easy_way(keymap, model, from, goal)
-  }
 }

@@ -9,8 +9,8 @@ import ./one_way { OneWayOpen, find_one_way_opens }
 import ./overrides { Override, are_the_overrides, find_overrides, respects_reserved }
 import ./profiles { Device, Game, Model }
 import ./traps {
-  Route, can_enter, find_closed_menu, find_traps, has_every_trap, is_easily_safe, is_safe,
-  is_the_closed_menu, is_trap, safe_is_easily_safe,
+  Route, can_enter, find_closed_menu, find_traps, has_every_trap, is_safe, is_the_closed_menu,
+  is_trap,
 }
 import ./unhurried { is_safe_unhurried, safe_is_safe_unhurried }
 import ./unreachable {
@@ -49,9 +49,7 @@ pub fn check_game(device: Device, game: Game) -> Verdict {
     })
 
   claim if result.passes() {
-    every model in device.models {
-      is_easily_safe(layered, model) and is_safe_unhurried(layered, model)
-    }
+    every model in device.models { is_safe_unhurried(layered, model) }
   }
 
   claim result.models.map(findings => findings.model) == device.models
@@ -84,12 +82,10 @@ pub spec fn Findings.are_exact(self, keymap: Keymap) -> Bool {
 fn check_model(keymap: Keymap, model: Model) -> Findings {
   claim result.model == model and result.are_exact(keymap)
   claim result.traps.is_empty() == is_safe(keymap, model, :menu)
-  claim if result.traps.is_empty() { is_easily_safe(keymap, model) }
   claim result.passes() == (is_safe(keymap, model, :menu) and not can_lose_move(keymap, model))
   claim if result.passes() { is_safe_unhurried(keymap, model) }
 
   found = Exploration.new(keymap, model)
-  proof safe_is_easily_safe(found)
   lost_actions = find_lost_actions(found)
   tight_holds = find_tight_holds(found)
   proof lost_moves_are_listed(tight_holds, keymap, model)

@@ -4,32 +4,12 @@ import ./keymap { Keymap }
 import ./moves {
   Switch, all_switches, are_the_switches, entered_modes, is_entered, only_live_entries_fire,
 }
+import ./plays { Goal, follow_both }
 import ./positions { Position }
 import ./presses { Press }
 import ./profiles { Model }
 import ./search { Visit, is_closed, is_tree, search }
 import ./spots { Spot, Step, all_steps, are_the_steps, spots_in }
-
-// The model can make these presses, and they take a player from one position to the other.
-pub spec fn leads(
-  keymap: Keymap,
-  model: Model,
-  from: Position,
-  presses: [Press],
-  to: Position,
-) -> Bool {
-  every press in presses { model.can_make(press) } and keymap.follow(from, presses) == to
-}
-
-// Where a player wants to get: to the system menu, or to any mode but that.
-pub type Goal = menu | other_mode
-
-pub spec fn Goal.is_met(self, keymap: Keymap, mode: Text) -> Bool {
-  match self {
-    :menu => mode == keymap.menu
-    :other_mode => mode != keymap.menu
-  }
-}
 
 pub type Exploration {
   pub readonly keymap: Keymap,
@@ -208,7 +188,7 @@ pub spec fn Exploration.way_on(self, position: Position, spot: Spot) -> [Press] 
     press = reversed.press.value
     proof reversed_step_is_real(self, position, reversed)
     rest = @way_on(@keymap.after(position, press), reversed.from)
-    proof follow_first(@keymap, position, press, rest)
+    proof follow_both(@keymap, position, [press], rest)
     return [press] + rest
   }
 
@@ -217,7 +197,7 @@ pub spec fn Exploration.way_on(self, position: Position, spot: Spot) -> [Press] 
   opener = position.after(:back)
   prove @keymap.after(position, back.press.value) == opener and opener.depth() < position.depth()
   rest = @way_on(opener, @spot_of(opener))
-  proof follow_first(@keymap, position, back.press.value, rest)
+  proof follow_both(@keymap, position, [back.press.value], rest)
   [back.press.value] + rest
 }
 
@@ -232,12 +212,6 @@ proof fn reversed_step_is_real(found: Exploration, position: Position, reversed:
   }
 
   prove found.backward.map(step => step.reversed()).has(reversed.reversed())
-}
-
-proof fn follow_first(keymap: Keymap, from: Position, first: Press, rest: [Press]) {
-  claim keymap.follow(from, [first] + rest) == keymap.follow(keymap.after(from, first), rest)
-
-  if rest.size > 0 { follow_first(keymap, from, first, rest[..rest.size - 1]) }
 }
 
 // The search visited the position's spot, and that of each one that it can go back to.

@@ -1,11 +1,12 @@
 // Holds that leave a player too little time to let go, before another binding takes over.
 import ./controls { Controls }
+import ./exactness { searches_are_exact }
 import ./exploration { Exploration }
 import ./keymap { Entry, Keymap }
 import ./moves { is_live, live_entries, only_live_entries_fire }
+import ./plays { can_enter }
 import ./presses { Press }
 import ./profiles { Model }
-import ./traps { can_enter, searches_are_exact }
 
 const time_to_let_go_ms = 200
 

@@ -1,11 +1,12 @@
 // Bindings that never fire, because another one takes every press that would fire them.
 import ./controls { Controls, Trial }
+import ./exactness { searches_are_exact }
 import ./exploration { Exploration }
 import ./keymap { Entry, Keymap }
 import ./moves { only_live_entries_fire }
+import ./plays { can_enter }
 import ./presses { Press }
 import ./profiles { Model }
-import ./traps { can_enter, searches_are_exact }
 
 // `masked` and `by` are positions in the keymap's entries.
 pub data Mask { mode: Text, masked: Int, by: Int }

@@ -3,14 +3,15 @@
 // There are two kinds of way back: switch to a mode that has a "back", or go around by any "to" and
 // "open". Neither depends on what was remembered before the "open", so modes are all that matters.
 import graph
+import ./exactness { searches_are_exact }
 import ./exploration { Exploration }
 import ./keymap { Keymap }
 import ./moves { Switch, entered_modes, is_entered, is_live, live_entries, only_live_entries_fire }
+import ./plays { Play, can_enter }
 import ./positions { Position }
 import ./presses { Press }
 import ./profiles { Model }
 import ./spots { Spot }
-import ./traps { Play, can_enter, searches_are_exact }
 
 // `entry` is a position in the keymap's entries.
 pub data OneWayOpen { mode: Text, entry: Int, opened: Text }

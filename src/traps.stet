@@ -1,10 +1,10 @@
 // Modes that a player can get into, and not get out of to the system menu. The menu
 // that can't be left is a trap too, for a player whose goal is any other mode.
-import ./exploration {
-  Exploration, Goal, beginning_is_seen, goal_has_way, leads, nothing_is_missed,
-}
+import ./exactness { position_is_judged, visit_is_real }
+import ./exploration { Exploration }
 import ./keymap { Keymap }
 import ./moves { switches_from }
+import ./plays { Goal, Play, can_get, has_way, is_safe, shown_by, way_shown_by }
 import ./positions { Position }
 import ./presses { Press }
 import ./profiles { Model }
@@ -15,44 +15,6 @@ pub data Route {
   presses: List<Press>,
   mode: Text,
   depends_on_way_in: Bool = false,  // Other presses lead to this mode, and don't.
-}
-
-// Any number of presses, even more than a list in the code could hold.
-pub spec data Play { presses: List<Press> }
-
-// Some presses lead from the start to this position.
-pub spec fn can_get(keymap: Keymap, model: Model, position: Position) -> Bool {
-  any play: Play {
-    leads(keymap, model, keymap.beginning(), play.presses, position)
-  }
-}
-
-// Some presses lead from the start to this mode.
-pub spec fn can_enter(keymap: Keymap, model: Model, mode: Text) -> Bool {
-  any position: Position { position.mode == mode and can_get(keymap, model, position) }
-}
-
-// The model can make these presses, and they lead from this position to the goal.
-pub spec fn is_way(
-  keymap: Keymap,
-  model: Model,
-  from: Position,
-  presses: [Press],
-  goal: Goal,
-) -> Bool {
-  every press in presses { model.can_make(press) }
-    and goal.is_met(keymap, keymap.follow(from, presses).mode)
-}
-
-spec fn has_way(keymap: Keymap, model: Model, from: Position, goal: Goal) -> Bool {
-  any play: Play { is_way(keymap, model, from, play.presses, goal) }
-}
-
-// Whatever a player has pressed, there's a way to the goal.
-pub spec fn is_safe(keymap: Keymap, model: Model, goal: Goal) -> Bool {
-  every position: Position {
-    if can_get(keymap, model, position) { has_way(keymap, model, position, goal) }
-  }
 }
 
 // Some presses put the player in this mode with a way to the goal.
@@ -186,96 +148,4 @@ proof fn exit_is_a_way(keymap: Keymap, model: Model, exit: Press) {
     prove keymap.follow(position, [exit]) == keymap.after(position, exit)
     way_shown_by(keymap, model, position, Play { presses: [exit] }, :other_mode)
   }
-}
-
-pub proof fn searches_are_exact(found: Exploration) {
-  claim every mode: Text {
-    found.reaches(mode) == can_enter(found.keymap, found.model, mode)
-  }
-
-  prove every position: Position {
-    if can_get(found.keymap, found.model, position) { found.reaches(position.mode) }
-  } by {
-    position_is_judged(found, position)
-  }
-
-  prove every spot: Spot {
-    if found.visits(spot) { can_enter(found.keymap, found.model, spot.mode) }
-  } by {
-    visit_is_real(found, spot)
-  }
-}
-
-// Wherever a player gets to, its spot was visited, and says rightly whether there's a way on.
-proof fn position_is_judged(found: Exploration, position: Position) {
-  require can_get(found.keymap, found.model, position)
-
-  spec keymap = found.keymap
-  spec model = found.model
-  spec spot = found.spot_of(position)
-  claim found.visits(spot)
-  claim found.has_way(spot) == has_way(keymap, model, position, found.goal)
-
-  prove every play: Play {
-    if leads(keymap, model, keymap.beginning(), play.presses, position) { found.has_seen(position) }
-  } by {
-    beginning_is_seen(found)
-    nothing_is_missed(found, keymap.beginning(), play.presses)
-  }
-
-  prove found.has_seen(position)
-  prove every play: Play {
-    if is_way(keymap, model, position, play.presses, found.goal) { found.has_way(spot) }
-  } by {
-    nothing_is_missed(found, position, play.presses)
-    goal_has_way(found, found.spot_of(keymap.follow(position, play.presses)))
-  }
-
-  if found.has_way(spot) {
-    way_shown_by(
-      keymap,
-      model,
-      position,
-      Play { presses: found.way_on(position, spot) },
-      found.goal,
-    )
-  }
-}
-
-proof fn visit_is_real(found: Exploration, spot: Spot) {
-  require found.visits(spot)
-  claim any position: Position {
-    can_get(found.keymap, found.model, position) and found.spot_of(position) == spot
-  }
-
-  shown_by(found.keymap, found.model, Play { presses: found.way_from_start(spot) })
-}
-
-pub proof fn can_go_on(keymap: Keymap, model: Model, from: Position, presses: [Press]) {
-  require can_get(keymap, model, from), every press in presses { model.can_make(press) }
-  claim can_get(keymap, model, keymap.follow(from, presses))
-
-  prove every play: Play {
-    if leads(keymap, model, keymap.beginning(), play.presses, from) {
-      can_get(keymap, model, keymap.follow(from, presses))
-    }
-  } by {
-    follow_both(keymap, keymap.beginning(), play.presses, presses)
-  }
-}
-
-proof fn follow_both(keymap: Keymap, from: Position, first: [Press], rest: [Press]) {
-  claim keymap.follow(from, first + rest) == keymap.follow(keymap.follow(from, first), rest)
-
-  if rest.size > 0 { follow_both(keymap, from, first, rest[..rest.size - 1]) }
-}
-
-proof fn shown_by(keymap: Keymap, model: Model, play: Play) {
-  require every press in play.presses { model.can_make(press) }
-  claim can_get(keymap, model, keymap.follow(keymap.beginning(), play.presses))
-}
-
-proof fn way_shown_by(keymap: Keymap, model: Model, from: Position, play: Play, goal: Goal) {
-  require is_way(keymap, model, from, play.presses, goal)
-  claim has_way(keymap, model, from, goal)
 }

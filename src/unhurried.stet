@@ -3,10 +3,10 @@
 import ./holds { TightHold, are_the_tight_holds, has_tight_holds_of, leaves_time }
 import ./keymap { Keymap }
 import ./moves { is_live, only_live_entries_fire }
+import ./plays { Play, can_enter, can_get, can_go_on, is_safe, is_way }
 import ./positions { Position }
 import ./presses { Press }
 import ./profiles { Model }
-import ./traps { Play, can_enter, can_get, can_go_on, is_safe, is_way }
 
 // Each press is easy, and leaves time to let go in the mode where it's made.
 spec fn are_unhurried(keymap: Keymap, from: Position, presses: [Press]) -> Bool {

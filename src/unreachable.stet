@@ -2,12 +2,13 @@
 // has lost.
 import ./bindings { Binding }
 import ./controls { Controls, Trial }
+import ./exactness { searches_are_exact }
 import ./exploration { Exploration }
 import ./keymap { Entry, Keymap }
 import ./moves { is_live, live_entries, only_live_entries_fire }
+import ./plays { can_enter }
 import ./presses { Press }
 import ./profiles { Model }
-import ./traps { can_enter, searches_are_exact }
 
 pub type Obstacle = missing_buttons(List<Text>) | mode_unreachable | press_taken(Binding)
 

@@ -7,11 +7,9 @@ import ./keymap { Keymap }
 import ./masks { Mask, are_the_masks, find_masks }
 import ./one_way { OneWayOpen, find_one_way_opens }
 import ./overrides { Override, are_the_overrides, find_overrides, respects_reserved }
+import ./plays { can_enter, is_safe }
 import ./profiles { Device, Game, Model }
-import ./traps {
-  Route, can_enter, find_closed_menu, find_traps, has_every_trap, is_safe, is_the_closed_menu,
-  is_trap,
-}
+import ./traps { Route, find_closed_menu, find_traps, has_every_trap, is_the_closed_menu, is_trap }
 import ./unhurried { is_safe_unhurried, safe_is_safe_unhurried }
 import ./unreachable {
   LostAction, MenuLoss, are_the_lost_modes, are_the_menu_losses, find_lost_actions, find_lost_modes,

@@ -5,6 +5,17 @@ import ./harness { with_tool }
 const examples = embed "../../examples/"
 const readme: [u8] = embed "../../README.md"
 
+fn as_block(text: Str) -> Text {
+  text.lines().map(line => if line.is_empty() { "\n" } else { "    {line}\n" }).join("")
+}
+
+test "README.md shows the examples' files as they are" {
+  for (name, bytes) in examples {
+    if name == "puzzle.profile" { continue }  // Only its report is shown.
+    expect readme.contains("\n\n{as_block(bytes.utf8_lossy())}\n")
+  }
+}
+
 test "README.md shows what the examples print" with scenarios {
   (games, exit_code) = each(
     ("puzzle.profile racer.profile", 1),
@@ -17,7 +28,6 @@ test "README.md shows what the examples print" with scenarios {
     for (name, bytes) in examples { write_file(name, bytes) }
     outcome = run_command(command)
     expect outcome.exit_code == exit_code
-    shown = outcome.stdout.lines().map(line => "    {line}\n").join("")
-    expect readme.contains("{command}\n{shown}\n")
+    expect readme.contains("{command}\n{as_block(outcome.stdout)}\n")
   })
 }

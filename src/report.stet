@@ -2,9 +2,10 @@
 import ./holds { TightHold }
 import ./keymap { Keymap }
 import ./masks { Mask }
+import ./menu_losses { MenuLoss }
 import ./one_way { OneWayOpen }
 import ./traps { Route }
-import ./unreachable { LostAction, MenuLoss }
+import ./unreachable { LostAction }
 import ./verdict { Findings, Verdict }
 
 pub fn describe(file: Str, verdict: Verdict) -> Text {

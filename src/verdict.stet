@@ -5,6 +5,7 @@ import ./holds {
 }
 import ./keymap { Keymap }
 import ./masks { Mask, are_the_masks, find_masks }
+import ./menu_losses { MenuLoss, are_the_menu_losses, find_menu_losses }
 import ./one_way { OneWayOpen, find_one_way_opens }
 import ./overrides { Override, are_the_overrides, find_overrides, respects_reserved }
 import ./plays { can_enter, is_safe }
@@ -12,8 +13,7 @@ import ./profiles { Device, Game, Model }
 import ./traps { Route, find_closed_menu, find_traps, has_every_trap, is_the_closed_menu, is_trap }
 import ./unhurried { is_safe_unhurried, safe_is_safe_unhurried }
 import ./unreachable {
-  LostAction, MenuLoss, are_the_lost_modes, are_the_menu_losses, find_lost_actions, find_lost_modes,
-  find_menu_losses, has_every_lost_action,
+  LostAction, are_the_lost_modes, find_lost_actions, find_lost_modes, has_every_lost_action,
 }
 
 pub data Findings {

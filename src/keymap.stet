@@ -1,9 +1,10 @@
 // A game's profile laid over the device's defaults. This module defines what a press does.
+// The rules that follow from it are proved in keymap_rules.stet.
 import ./bindings { Binding }
 import ./positions { Move, Position }
 import ./presses { Press }
 import ./profiles { Device, Game }
-import ./reserved { no_reserved_is_masked, reserved_among }
+import ./reserved { reserved_among }
 
 // From the top down. Plain bindings are those that have no "in", and aren't reserved.
 pub type Layer = reserved | game_mode | game_plain | device_mode | device_plain
@@ -63,7 +64,7 @@ pub fn Keymap.new(device: Device, game: Game) -> Keymap {
 }
 
 // Either file can make a mode exclusive.
-spec fn is_exclusive(device: Device, game: Game, mode: Text) -> Bool {
+pub spec fn is_exclusive(device: Device, game: Game, mode: Text) -> Bool {
   device.exclusive.has(mode) or game.exclusive.has(mode)
 }
 
@@ -151,6 +152,11 @@ pub fn Keymap.fired(self, mode: Text, press: Press) -> Int? {
   @entries.find_where(entry => @applies(entry, mode) and press.includes(entry.binding.press))
 }
 
+// The binding that a press fires.
+pub spec fn Keymap.binding_for(self, mode: Text, press: Press) -> Binding? {
+  @entries[try @fired(mode, press)].binding
+}
+
 // The move of the binding that a press fires.
 pub fn Keymap.move_for(self, mode: Text, press: Press) -> Move? {
   @entries[try @fired(mode, press)].binding.move
@@ -176,103 +182,3 @@ pub spec fn Keymap.follow(self, position: Position, presses: [Press]) -> Positio
 
 // The player starts with nothing remembered.
 pub spec fn Keymap.beginning(self) -> Position { Position { mode: @start } }
-
-// A press that makes a reserved combination fires the first such binding in the device's file,
-// whatever the game and the mode.
-pub proof fn no_game_overrides_reserved(device: Device, game: Game, mode: Text, press: Press) {
-  spec keymap = Keymap.new(device, game)
-  claim if reserved_for(device, press) is some(reserved) {
-    keymap.fired(mode, press) is some(at) and keymap.entries[at].binding == reserved
-  }
-}
-
-// On any device that `Device.parse` accepts, a reserved binding's own press fires that very
-// binding, whatever the game and the mode.
-pub proof fn reserved_bindings_fire(device: Device, game: Game, mode: Text, own: Binding) {
-  require no_reserved_is_masked(device.bindings), device.bindings.has(own), own.is_reserved
-
-  spec keymap = Keymap.new(device, game)
-  claim keymap.fired(mode, own.press) is some(at) and keymap.entries[at].binding == own
-
-  no_game_overrides_reserved(device, game, mode, own.press)
-}
-
-// One of the game's bindings is for this press. In the system menu or an exclusive mode, only one
-// with "in" counts.
-spec fn game_binds(device: Device, game: Game, mode: Text, press: Press) -> Bool {
-  is_ordinary = mode != device.menu and not is_exclusive(device, game, mode)
-  any own in game.bindings {
-    own.answers(mode, press) and (is_ordinary or own.modes is not none)
-  }
-}
-
-// A game's binding never loses to a default that isn't reserved.
-pub proof fn game_beats_defaults(device: Device, game: Game, mode: Text, press: Press) {
-  spec keymap = Keymap.new(device, game)
-  claim if game_binds(device, game, mode, press) {
-    keymap.fired(mode, press) is some(at)
-      and (game.bindings.has(keymap.entries[at].binding) or keymap.entries[at].binding.is_reserved)
-  }
-}
-
-// A default still works wherever the game doesn't bind the press. In an exclusive mode, it has to
-// name that mode or be reserved.
-pub proof fn defaults_are_kept(device: Device, game: Game, mode: Text, press: Press) {
-  spec keymap = Keymap.new(device, game)
-  spec device_binds = any default in device.bindings {
-    default.answers(mode, press)
-      and (default.names(mode) or default.is_reserved or not is_exclusive(device, game, mode))
-  }
-
-  claim if device_binds and not game_binds(device, game, mode, press) {
-    keymap.fired(mode, press) is some(at) and device.bindings.has(keymap.entries[at].binding)
-  }
-}
-
-// The binding that a press fires.
-spec fn Keymap.binding_for(self, mode: Text, press: Press) -> Binding? {
-  @entries[try @fired(mode, press)].binding
-}
-
-// In any game that `Game.parse` accepts, a press in the system menu does what it does with no game,
-// unless it matches one of the game's bindings that names the menu in "in".
-pub proof fn menu_is_left_alone(device: Device, game: Game, press: Press) {
-  require not game.exclusive.has(device.menu)
-  require every own in game.bindings { not (own.names(device.menu) and press.makes(own.press)) }
-
-  spec layered = Keymap.new(device, game)
-  spec bare = Keymap.new(device, Game {})
-  claim layered.binding_for(device.menu, press) == bare.binding_for(device.menu, press)
-  claim every position: Position {
-    if position.mode == device.menu {
-      layered.after(position, press) == bare.after(position, press)
-    }
-  }
-}
-
-// In an exclusive mode, a press fires only a binding that names the mode, or a reserved one.
-pub proof fn exclusive_mode_has_the_buttons(device: Device, game: Game, mode: Text, press: Press) {
-  require is_exclusive(device, game, mode)
-  claim if Keymap.new(device, game).binding_for(mode, press) is some(binding) {
-    binding.names(mode) or (binding.is_reserved and device.bindings.has(binding))
-  }
-}
-
-// Whichever other modes the two files mark as exclusive, a press in this one fires the same
-// binding.
-pub proof fn other_modes_are_left_alone(
-  device: Device,
-  game: Game,
-  by_device: Set<Text>,
-  by_game: Set<Text>,
-  mode: Text,
-  press: Press,
-) {
-  require by_device.has(mode) == device.exclusive.has(mode)
-  require by_game.has(mode) == game.exclusive.has(mode)
-
-  spec before = Keymap.new(device, game)
-  spec after =
-    Keymap.new(Device { ..device, exclusive: by_device }, Game { ..game, exclusive: by_game })
-  claim after.binding_for(mode, press) == before.binding_for(mode, press)
-}

@@ -57,52 +57,67 @@ fn lost_action_line(lost: LostAction) -> Text {
 }
 
 fn menu_loss_line(keymap: Keymap, loss: MenuLoss) -> Text {
-  loser = keymap.entries[loss.trial.tried].binding.describe()
-  winner = keymap.entries[loss.trial.fired].binding.describe()
+  loser = describe_entry(keymap, loss.trial.tried)
+  winner = describe_entry(keymap, loss.trial.fired)
   "warning: action {loss.action} can't be done in the system menu: {loser} loses to {winner}"
 }
 
+// These lines aren't sorted, as the next two kinds are. They go by their nearest mode.
 fn mask_lines(keymap: Keymap, masks: [Mask]) -> List<Text> {
-  masks.group_by(mask => (mask.masked, mask.by)).map(((masked, by), group) => {
-    loser = keymap.entries[masked].binding.describe()
-    winner = keymap.entries[by].binding.describe()
-    "warning: {loser} is masked by {winner} in {group.map(mask => mask.mode).join(", ")}"
+  gather_modes(masks, mask => (mask.masked, mask.by), mask => mask.mode[..]).map(((key, modes)) => {
+    (masked, by) = key
+    "warning: {describe_entry(keymap, masked)} is masked by {describe_entry(keymap, by)} in {modes}"
   })
 }
 
+// These lines go by the order of firing.
 fn tight_hold_lines(keymap: Keymap, holds: [TightHold], are_errors: Bool) -> List<Text> {
   kind = if are_errors { "error" } else { "warning" }
-  var modes = Map<(Int, Int, Int), Text>()
-  for tight in holds {
-    if tight.loses_move != are_errors { continue }
-    add_mode(edit modes.get_or_insert((tight.hold, tight.by, tight.spare_ms), ""), tight.mode)
-  }
+  gathered = gather_modes(
+    holds,
+    tight => if tight.loses_move == are_errors {
+      (tight.hold, tight.by, tight.spare_ms)
+    } else {
+      none
+    },
+    tight => tight.mode[..],
+  )
 
-  modes.keys().sorted().map(key => {
+  gathered.sorted().map(((key, modes)) => {
     (hold, by, spare_ms) = key
-    shorter = keymap.entries[hold].binding.describe()
-    longer = keymap.entries[by].binding.describe()
-    "{kind}: {shorter} leaves only {spare_ms}ms to let go before {longer} in {modes[key]}"
+    (shorter, longer) = (describe_entry(keymap, hold), describe_entry(keymap, by))
+    "{kind}: {shorter} leaves only {spare_ms}ms to let go before {longer} in {modes}"
   })
 }
 
+// These lines go by the order of firing.
 fn one_way_lines(keymap: Keymap, opens: [OneWayOpen]) -> List<Text> {
-  var modes = Map<(Int, Text), Text>()
-  for open in opens {
-    add_mode(edit modes.get_or_insert((open.entry, open.opened), ""), open.mode)
+  gathered = gather_modes(opens, open => (open.entry, open.opened), open => open.mode[..])
+  gathered.sorted().map(((key, modes)) => {
+    (entry, opened) = key
+    "warning: {describe_entry(keymap, entry)} opens {opened}, with no way back to {modes}"
+  })
+}
+
+// Findings with the same key share a line, and one with no key gets none. Returns each key with
+// its modes, as in "play, car", in the order that the keys first appear.
+fn gather_modes<T, K: Key + Copy>(
+  findings: [T],
+  key_of: fn(T) -> K?,
+  mode_of: fn(T) -> Str,
+) -> List<(K, Text)> {
+  var gathered = Map<K, Text>()
+  for finding in findings {
+    key = key_of(finding) else continue
+    edit modes = gathered.get_or_insert(key, "")
+    if not modes.is_empty() { modes.add(", ") }
+    modes.add(mode_of(finding))
   }
 
-  modes.keys().sorted().map(key => {
-    (entry, opened) = key
-    binding = keymap.entries[entry].binding.describe()
-    "warning: {binding} opens {opened}, with no way back to {modes[key]}"
-  })
+  gathered.into_list()
 }
 
-fn add_mode(edit listed: Text, mode: Str) {
-  if not listed.is_empty() { listed.add(", ") }
-  listed.add(mode)
-}
+fn describe_entry(keymap: Keymap, at: Int) -> Text { keymap.entries[at].binding.describe() }
 
 fn way_in(route: Route) -> Str {
   if route.depends_on_way_in { " when entered this way" } else { "" }

@@ -5,7 +5,7 @@ pub type Owner = reserved | game | device
 
 pub type Jump = to(Int) | open(Int) | back
 
-// One binding. Buttons are positions in `button_names`, a time of 0 is a tap, and mode n is named
+// One binding. Buttons are indexes in `button_names`, a time of 0 is a tap, and mode n is named
 // mN.
 pub data Line {
   owner: Owner,

@@ -10,7 +10,7 @@ import ./profiles { Model }
 
 const time_to_let_go_ms = 200
 
-// `hold` and `by` are positions in the keymap's entries.
+// `hold` and `by` are indexes in the keymap's entries.
 pub data TightHold {
   mode: Text,
   hold: Int,

@@ -139,7 +139,7 @@ pub fn Keymap.applies(self, entry: Entry, mode: Text) -> Bool {
   entry.applies_in(mode, @kind_of(mode))
 }
 
-// A press fires the first entry that matches it, and no other. Returns that entry's position.
+// A press fires the first entry that matches it, and no other. Returns that entry's index.
 pub fn Keymap.fired(self, mode: Text, press: Press) -> Int? {
   claim if result is some(at) {
     0 <= at < @entries.size and @answers(@entries[at], mode, press)

@@ -8,7 +8,7 @@ import ./plays { can_enter }
 import ./presses { Press }
 import ./profiles { Model }
 
-// `masked` and `by` are positions in the keymap's entries.
+// `masked` and `by` are indexes in the keymap's entries.
 pub data Mask { mode: Text, masked: Int, by: Int }
 
 // A player could try the masked entry in this mode, but its own press fires an earlier one.
@@ -97,7 +97,7 @@ proof fn due_mask_is_true(mask: Mask, keymap: Keymap, model: Model) {
 
 fn deserves_warning(loser: Entry, winner: Entry) -> Bool {
   // A game that loses to a reserved combination already gets an error for that.
-  if winner.layer is :reserved { return loser.layer is not :game_mode | :game_plain }
+  if winner.layer is :reserved { return not loser.is_from_game() }
 
   // Binding the very same press in a higher layer is what layers are for.
   winner.layer == loser.layer or not winner.binding.press.includes(loser.binding.press)

@@ -11,7 +11,7 @@ import ./profiles { Model }
 // In this mode, this press makes this move.
 pub data Switch { from: Text, press: Frozen<Press>, move: Move }
 
-// The entry at this position is fired by its own press, which the model can make.
+// The entry at this index is fired by its own press, which the model can make.
 pub spec fn is_live(keymap: Keymap, model: Model, mode: Text, at: Int) -> Bool {
   0 <= at < keymap.entries.size
     and model.can_make(keymap.entries[at].binding.press)
@@ -24,7 +24,7 @@ pub proof fn only_live_entries_fire(keymap: Keymap, model: Model, mode: Text, pr
   }
 }
 
-// Returns the positions of the entries that can fire in a mode, in order.
+// Returns the indexes of the entries that can fire in a mode, in order.
 pub fn live_entries(controls: Controls, mode: Text) -> List<Int> {
   claim every at in result { is_live(controls.keymap, controls.model, mode, at) }
   claim every at in 0..controls.keymap.entries.size {

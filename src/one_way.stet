@@ -13,7 +13,7 @@ import ./presses { Press }
 import ./profiles { Model }
 import ./spots { Spot }
 
-// `entry` is a position in the keymap's entries.
+// `entry` is an index in the keymap's entries.
 pub data OneWayOpen { mode: Text, entry: Int, opened: Text }
 
 // The entry fires in this mode and opens the other, and then no presses lead to this mode again,

@@ -35,8 +35,8 @@ pub fn Options.parse(line: Str) -> Options {
   var values = Map<Keyword, Text>()
   for option in Suboptions.split(line, Keyword.all.map(key => key.word)) {
     value = option.value else ""
-    position = option.key else fail Mistake { message: "unknown key {quoted(value.cut('=').0)}" }
-    key = Keyword.all[position]
+    index = option.key else fail Mistake { message: "unknown key {quoted(value.cut('=').0)}" }
+    key = Keyword.all[index]
     if key.needs_value and value.is_empty() { fail mistake(key, "needs a value") }
     if not key.needs_value and option.value is not none { fail mistake(key, "takes no value") }
     if values.has(key) { fail mistake(key, "is given twice") }

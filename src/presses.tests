@@ -20,7 +20,7 @@ test "a press is described as a player would make it" {
   expect press("hold=b,ms=800").describe() == "hold b 800ms"
 }
 
-test "a hold's time is a positive number" {
+test "a hold's time is refused unless it's a whole number within the limits" {
   expect press("hold=a,ms={each("0", "-1", "1.5", "1s", "9223372036854775808")}") fails _
 }
 

@@ -1,7 +1,7 @@
 // Splits comma-separated options with glibc's getsubopt. suboptions.c answers the port.
 
 pub data Suboption {
-  key: Size?,    // The key's position in `keys`, or none if it isn't there.
+  key: Size?,    // The key's index in `keys`, or none if it isn't there.
   value: Text?,  // What follows the first "=". For an unknown key, it's the whole option.
 }
 

@@ -34,7 +34,7 @@ pub data Invalid { messages: List<Text> }
 pub fn Device.parse(file: Str, text: Str) -> Device {
   claim if succeeds { no_reserved_is_masked(result.bindings) }
 
-  var draft = Draft { is_device: true }
+  var draft = Draft { kind: :device }
   draft.read(file, text)
 
   if draft.models.is_empty() { fail Invalid { messages: ["{file}: no model is declared"] } }
@@ -56,24 +56,22 @@ pub fn Device.parse(file: Str, text: Str) -> Device {
 pub fn Game.parse(file: Str, text: Str, device: Device) -> Game {
   claim if succeeds { not result.exclusive.has(device.menu) }
 
-  var draft = Draft {
-    is_device: false,
-    models: device.models,
-    device_modes: Set.of(device.modes),
-    device_menu: device.menu,
-  }
-
+  inherited = Inherited { modes: Set.of(device.modes), menu: device.menu }
+  var draft = Draft { kind: :game(inherited), models: device.models }
   draft.read(file, text)
 
-  modes = draft.modes.difference(draft.device_modes).keys()
+  modes = draft.modes.difference(inherited.modes).keys()
   Game { modes, exclusive: draft.exclusive, start: draft.start, bindings: draft.bindings }
 }
 
+// The device's modes, which a game's profile may use without declaring them.
+data Inherited { modes: Set<Text>, menu: Text }
+
+type FileKind = device | game(Inherited)
+
 // What has been read of a file so far.
 type Draft {
-  is_device: Bool,
-  device_modes: Set<Text> = Set(),  // Those that a game inherits.
-  device_menu: Text? = none,
+  kind: FileKind,
   models: List<Model> = [],
   modes: Set<Text> = Set(),
   exclusive: Set<Text> = Set(),
@@ -81,7 +79,11 @@ type Draft {
   menu: Text? = none,
   bindings: List<Binding> = [],
 }
-  claim if @device_menu is some(menu) { not @exclusive.has(menu) }
+  claim if @kind is :game(inherited) { not @exclusive.has(inherited.menu) }
+
+fn Draft.inherits(self, mode: Text) -> Bool {
+  @kind is :game(inherited) and inherited.modes.has(mode)
+}
 
 const device_only: List<Keyword> = [:model, :menu, :reserved]
 
@@ -133,7 +135,7 @@ fn Draft.add(edit self, line: Str, place: Place) {
 
   options = Options.parse(content)
   for key in device_only {
-    if options.has(key) and not @is_device { fail mistake(key, "belongs in the device's file") }
+    if options.has(key) and @kind is :game(_) { fail mistake(key, "belongs in the device's file") }
   }
 
   if options.has(:tap) or options.has(:hold) {
@@ -162,14 +164,14 @@ fn Draft.add_mode(edit self, options: Options) {
   name = options.name(:mode)
 
   // A game names one of the device's modes again only to start there.
-  if not @modes.add(name) or (@device_modes.has(name) and not options.has(:start)) {
+  if not @modes.add(name) or (@inherits(name) and not options.has(:start)) {
     fail Mistake { message: "mode {name} is already declared" }
   }
 
   if options.has(:start) { mark(edit @start, :start, name) }
   if options.has(:menu) { mark(edit @menu, :menu, name) }
   if options.has(:exclusive) {
-    if @device_menu == name {
+    if @kind is :game(inherited) and inherited.menu == name {
       fail mistake(:exclusive, "on the system menu belongs in the device's file")
     }
 
@@ -192,7 +194,7 @@ fn Draft.unknown_names(self, binding: Binding) -> List<Text> {
   var modes = copy binding.modes else []
   if binding.move?.target() is some(target) { modes.push_unique(target) }
   for mode in modes {
-    if @modes.has(mode) or @device_modes.has(mode) { continue }
+    if @modes.has(mode) or @inherits(mode) { continue }
     messages.push("{binding.place.describe()}: mode {mode} isn't declared")
   }
 

@@ -270,7 +270,6 @@ proof fn no_switch_is_missed(found: Exploration, spot: Spot, switch: Switch) {
   visited_is_entered(found, spot)
   if spot.after(switch.move, false) is some(to) {
     step = Step { from: spot, press: switch.press, to }
-    prove found.backward.map(own => own.reversed()).has(step)
     prove found.backward.has(step.reversed())
   }
 }

@@ -73,7 +73,6 @@ pub fn LayerTakers.find(entries: [Entry], layers: Layers, at: Int) -> LayerTaker
 
   var indexes = List<Int>(), limit = at
   for done, candidates in layers.indexes {
-    invariant every taker in indexes { is_taker(entries, taker, at) }
     invariant limit == at or (indexes.has(limit) and entries[limit].layer is :reserved)
     invariant every taker in 0..at {
       if is_taker(entries, taker, at) and Int(entries[taker].layer) < done {

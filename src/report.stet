@@ -92,7 +92,7 @@ fn tight_hold_lines(keymap: Keymap, holds: [TightHold], are_errors: Bool) -> Lis
 
 // These lines go by the order of firing.
 fn one_way_lines(keymap: Keymap, opens: [OneWayOpen]) -> List<Text> {
-  gathered = gather_modes(opens, open => (open.entry, open.opened), open => open.mode[..])
+  gathered = gather_modes(opens, open => (open.entry, open.opened[..]), open => open.mode[..])
   gathered.sorted().map(((key, modes)) => {
     (entry, opened) = key
     "warning: {describe_entry(keymap, entry)} opens {opened}, with no way back to {modes}"

@@ -53,7 +53,14 @@ pub fn find_masks(found: Exploration) -> List<Mask> {
   claim are_the_masks(result, found.keymap, found.model)
 
   proof searches_are_exact(found)
-  found.reachable_modes().flat_map(mode => masks_in(found.controls, mode))
+  modes = found.reachable_modes()
+
+  // Without this step, the proof needs the longer search.
+  prove every mode: Text {
+    modes.has(mode) == can_enter(found.keymap, found.model, mode)
+  }
+
+  modes.flat_map(mode => masks_in(found.controls, mode))
 }
 
 fn masks_in(controls: Controls, mode: Text) -> List<Mask> {
